@@ -1,0 +1,9 @@
+// What the desk knows about one return.
+
+const max_reference_size = 64
+
+// The office's own name for a return.
+pub type Reference = Text where 1 <= it.size <= max_reference_size
+
+// The desk numbers returns from 1 as it receives them, so a lower case number is an older return.
+pub type CaseId = distinct Int

@@ -1,0 +1,40 @@
+// desk --listen HOST:PORT [--data DIR]
+//
+// The desk that hands flagged tax returns to examiners. README.md describes its protocol.
+import cli
+import logging
+import net
+import system
+import tasks
+import server/listener
+import server/saved_state
+import ./desk { database }
+import ./talk
+
+data Options is cli.Cli {
+  listen: net.Address,  // where workstations connect
+  data: cli.File?,      // the folder that holds the returns (data by default)
+}
+
+fn run_listener(address: net.Address) {
+  has_listened = listener.serve(
+    address.host,
+    address.port,
+    talk.options,
+    port => Console.line("listening on {address.line_with_port(port)}"),
+    connection => talk.handle_connection(edit connection),
+    talk.send_goodbye,
+  )
+  if not has_listened { tasks.quit(1) }
+}
+
+fn main() {
+  system.private_file_modes()  // so that this machine's other users can't read the returns
+  options = cli.read<Options>("desk")
+  data: Path = options.data?.path() else "data"
+  with Log = logging.JsonLogger.new() {
+    with saved_state.Store = database.open_in(data) {
+      database.upkeep().run(() => run_listener(options.listen))
+    }
+  }
+}
