@@ -15,11 +15,15 @@ fn send(connection: Str, line: Str) -> Text {
 
 test "a return is received once, even across a power failure" {
   with_server(() => {
-    expect send("office", `SUBMIT {"reference":"a"}`) == `OK {"case":1}`
+    flagged = `SUBMIT {"reference":"a","number":"12","total":3,"lines":[1],"required":["C"]}`
+    expect send("office", flagged)
+      == `OK {"case":1,"reasons":["bad_number","mismatched_totals","missing_schedule"]}`
     power_loss()
     start([])
-    expect send("again", `SUBMIT {"reference":"a"}`) == "ERR duplicate"
-    expect send("again", `SUBMIT {"reference":"b"}`) == `OK {"case":2}`
+    expect send("again", flagged) == "ERR duplicate"
+
+    clean = `SUBMIT {"reference":"b","number":"046-454-286","total":3,"lines":[1,2]}`
+    expect send("again", clean) == `OK {"case":2,"reasons":[]}`
   })
 }
 

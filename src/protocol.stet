@@ -2,10 +2,24 @@
 import json { Json }
 import ./filing { Reference }
 import ./rejection { Rejection }
+import ./tax_number { TaxNumber }
+import ./tax_return { TaxReturn }
 
-pub data Submission is Json { reference: Reference }
+const max_number_size = 64
 
-pub type Request = submit(Submission)
+type WrittenNumber = Text where it.size <= max_number_size
+
+// A TaxReturn as it's sent. It stays in this module, since its number isn't sealed yet.
+data Submission is Json {
+  reference: Reference,
+  number: WrittenNumber,
+  total: Int,
+  lines: List<Int>,
+  required: List<Text> = [],
+  attached: List<Text> = [],
+}
+
+pub type Request = submit(TaxReturn)
 
 pub fn parse(line: [u8]) -> Request {
   text = line.utf8() else fail Rejection.unknown
@@ -17,6 +31,8 @@ pub fn parse(line: [u8]) -> Request {
 }
 
 // Unknown fields are refused, so that a misspelled one can't change how a return is handled.
-fn parse_submission(text: Str) -> Submission {
-  json.decode_strict<Submission>(text) catch _ { fail Rejection.bad }
+fn parse_submission(text: Str) -> TaxReturn {
+  submission = json.decode_strict<Submission>(text) catch _ { fail Rejection.bad }
+  Submission { reference, number, total, lines, required, attached } = take submission
+  TaxReturn { reference, number: TaxNumber(number), total, lines, required, attached }
 }

@@ -39,9 +39,10 @@ pub fn handle_connection(edit connection: listener.Connection) {
 
 fn respond(request: Request) -> Text {
   match request {
-    :submit(submission) => {
-      case = database.change(rules.no_caller(), (desk, _) => desk.receive(submission.reference))
-      "OK {json.object().put("case", Int(case)).finish()}"
+    :submit(tax_return) => {
+      reasons = tax_return.validate()
+      case = database.change(rules.no_caller(), (desk, _) => desk.receive(tax_return.reference))
+      "OK {json.object().put("case", Int(case)).put("reasons", reasons.list()).finish()}"
     }
   }
 }
