@@ -1,4 +1,4 @@
-// desk --listen HOST:PORT [--data DIR]
+// TOKENS=NAME:TOKEN,… desk --listen HOST:PORT --staff FILE [--data DIR]
 //
 // The desk that hands flagged tax returns to examiners. README.md describes its protocol.
 import cli
@@ -9,20 +9,22 @@ import tasks
 import server/listener
 import server/saved_state
 import ./desk { database }
+import ./staff { Staff }
 import ./talk
 
 data Options is cli.Cli {
   listen: net.Address,  // where workstations connect
+  staff: cli.File,      // a JSON file that says what each name in TOKENS may do
   data: cli.File?,      // the folder that holds the returns (data by default)
 }
 
-fn run_listener(address: net.Address) {
+fn run_listener(address: net.Address, staff: Staff) {
   has_listened = listener.serve(
     address.host,
     address.port,
     talk.options,
     port => Console.line("listening on {address.line_with_port(port)}"),
-    connection => talk.handle_connection(edit connection),
+    connection => talk.handle_connection(edit connection, staff),
     talk.send_goodbye,
   )
   if not has_listened { tasks.quit(1) }
@@ -33,8 +35,9 @@ fn main() {
   options = cli.read<Options>("desk")
   data: Path = options.data?.path() else "data"
   with Log = logging.JsonLogger.new() {
+    staff = Staff.load(options.staff.path())
     with saved_state.Store = database.open_in(data) {
-      database.upkeep().run(() => run_listener(options.listen))
+      database.upkeep().run(() => run_listener(options.listen, staff))
     }
   }
 }

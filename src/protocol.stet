@@ -21,6 +21,11 @@ data Submission is Json {
 
 pub type Request = submit(TaxReturn)
 
+// Returns the token in a connection's first line.
+pub fn parse_login(line: [u8]) -> Str {
+  line.utf8()?.strip_prefix("LOGIN ") else fail Rejection.denied
+}
+
 pub fn parse(line: [u8]) -> Request {
   text = line.utf8() else fail Rejection.unknown
   (command, argument) = text.cut(' ')

@@ -1,5 +1,8 @@
 // Why a request was rejected. The client gets "ERR" and the case's name, and nothing has changed.
 pub type Rejection =
+  | denied     // The first line wasn't a LOGIN with a valid token.
+  | busy       // This address has sent too many wrong tokens.
+  | forbidden  // The staff file doesn't let this member do that.
   | unknown    // There's no such command.
   | bad        // An argument is missing, malformed or out of range.
   | duplicate  // A return with that reference has been received already.

@@ -1,15 +1,15 @@
-// Handles one connection. A request gets its reply only once its change is safely on disk.
+// Handles one connection: it signs a member in, and then answers each line.
 import error
-import json
 import logging
 import net
 import tasks
 import server/listener
-import server/rules
-import ./desk { database }
-import ./protocol { Request }
+import ./commands
+import ./protocol
 import ./rejection { Rejection }
+import ./staff { Member, Staff }
 
+const max_login_size = 1 << 10
 const max_line_size = 64 << 10
 
 pub const options: listener.Options = listener.Options {
@@ -17,11 +17,23 @@ pub const options: listener.Options = listener.Options {
   limits: tasks.Limits { cpu: :per_slice(10s), memory: (1 << 20) + 16 * max_line_size },
 }
 
-pub fn handle_connection(edit connection: listener.Connection) {
+pub fn handle_connection(edit connection: listener.Connection, staff: Staff) {
+  connection.mark_idle()
+  line = connection.read_line(max_login_size)
+  member = staff.sign_in(connection.socket, protocol.parse_login(line)) catch reason {
+    logging.warn("sign-in refused", [("reason", "{reason.name}")])
+    return connection.send("ERR {reason.name}\n")
+  }
+
+  connection.send("OK\n")
+  answer_requests(edit connection, member)
+}
+
+fn answer_requests(edit connection: listener.Connection, member: Member) {
   loop {
     connection.mark_idle()  // A shutdown doesn't wait for a connection that is between requests.
     line = connection.read_line(max_line_size)
-    reply = respond(protocol.parse(line)) catch e {
+    reply = commands.run(member, protocol.parse(line)) catch e {
       match e {
         // The client may be speaking another protocol, so its later lines mustn't run as commands.
         Rejection(:unknown) => return connection.send("ERR unknown\n")
@@ -34,16 +46,6 @@ pub fn handle_connection(edit connection: listener.Connection) {
     }
 
     connection.send("{reply}\n")
-  }
-}
-
-fn respond(request: Request) -> Text {
-  match request {
-    :submit(tax_return) => {
-      reasons = tax_return.validate()
-      case = database.change(rules.no_caller(), (desk, _) => desk.receive(tax_return.reference))
-      "OK {json.object().put("case", Int(case)).put("reasons", reasons.list()).finish()}"
-    }
   }
 }
 

@@ -1,0 +1,34 @@
+// Who may sign in, and what each of them may do. Both are read once, at startup.
+import json { Json }
+import net
+import settings
+import server/auth_throttle
+import server/config
+import ./rejection { Rejection }
+
+// An entry in the staff file. Whatever it leaves out is forbidden.
+pub data Rights is Json { submits: Bool = false }
+
+pub data Member { name: Text, rights: Rights }
+
+pub type Staff { tokens: config.Tokens, rights: Map<Text, Rights> }
+
+pub fn Staff.load(file: Path) -> Staff {
+  tokens = config.tokens_from_env("TOKENS")
+  rights = settings.json_file<Map<Text, Rights>>(file)
+  for name in tokens.names() {
+    if not rights.has(name) {
+      fail config.invalid("TOKENS", "{name} isn't in the staff file")
+    }
+  }
+
+  Staff { tokens, rights }
+}
+
+pub fn Staff.sign_in(self, socket: net.Conn, token: Str) -> Member {
+  match auth_throttle.verify_token_text(socket, token, @tokens) {
+    :valid(name) => Member { name, rights: @rights.get(name) else panic("load checked each name") }
+    :invalid => fail Rejection.denied
+    :try_later => fail Rejection.busy
+  }
+}
