@@ -1,28 +1,77 @@
 // Carries out a signed-in member's requests. Each returns only once its change is safely on disk.
 import json
+import logging
+import tasks
 import server/rules
-import ./desk { database }
+import ./desk { database, SeatId }
+import ./filing { CaseId, Filing }
+import ./lobby { Lobby }
 import ./protocol { Request }
 import ./rejection { Rejection }
 import ./staff { Member, Rights }
 import ./tax_return { TaxReturn }
 
+// However a connection ends, its Session is dropped, which puts back the return that it held.
+pub unique type Session { seat: SeatId, member: Member } cleanup leave(seat, member)
+
+pub fn Session.new(member: Member) -> Session { Session { seat: Lobby.new_seat(), member } }
+
+// The store refuses every change while its disk is failing. Nothing else would free the seat's
+// return, so this keeps trying until the server stops.
+fn leave(seat: SeatId, member: Member) {
+  if not member.rights.is_examiner() { return }
+  loop {
+    released = database.change(rules.no_caller(), (desk, _) => desk.release(seat)) catch _ {
+      if tasks.sleep(1s) is :woke { continue } else { return }
+    }
+
+    if released is some(case) { log_event("returned on disconnect", case, member) }
+    return
+  }
+}
+
+// A return is logged by its case number alone, since the office's reference may contain anything.
+fn log_event(event: LogLine, case: CaseId, member: Member) {
+  logging.log(:info, event, [("by", "{member.name}")], [("case", Int(case))])
+}
+
 // Returns the reply.
-pub fn run(member: Member, request: Request) -> Text {
-  if not is_allowed(member.rights, request) { fail Rejection.forbidden }
+pub fn Session.run(self, request: Request) -> Text {
+  if not is_allowed(@member.rights, request) { fail Rejection.forbidden }
   match request {
-    :submit(tax_return) => submit(tax_return)
+    :submit(tax_return) => @submit(tax_return)
+    :next => @next()
+    :resolve(case) => @resolve(case)
   }
 }
 
 fn is_allowed(rights: Rights, request: Request) -> Bool {
   match request {
     :submit(_) => rights.submits
+    :next | :resolve(_) => rights.is_examiner()
   }
 }
 
-fn submit(tax_return: TaxReturn) -> Text {
-  reasons = tax_return.validate()
-  case = database.change(rules.no_caller(), (desk, _) => desk.receive(tax_return.reference))
-  "OK {json.object().put("case", Int(case)).put("reasons", reasons.list()).finish()}"
+fn Session.submit(self, tax_return: TaxReturn) -> Text {
+  (case, filing) = database.change(rules.no_caller(), (desk, _) => desk.receive(tax_return))
+  log_event(if filing.is_flagged() { "flagged" } else { "passed validation" }, case, @member)
+  "OK {json.object().put("case", Int(case)).put("reasons", filing.needs.reasons.list()).finish()}"
+}
+
+fn Session.next(self) -> Text {
+  cleared = @member.rights.clearance()
+  (case, filing) = database.change(rules.no_caller(), (desk, _) => desk.hand_out(@seat, cleared))
+    else return "NONE"
+  log_event("handed out", case, @member)
+  handout = json.object()
+    .put("case", Int(case))
+    .put("reference", filing.reference)
+    .put("reasons", filing.needs.reasons.list())
+  "OK {handout.finish()}"
+}
+
+fn Session.resolve(self, case: CaseId) -> Text {
+  database.change(rules.no_caller(), (desk, _) => desk.resolve(@seat, case))
+  log_event("resolved", case, @member)
+  "OK"
 }

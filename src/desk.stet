@@ -1,12 +1,42 @@
 // The desk's stored state, and the only functions that change it. Nothing here waits.
 import server/saved_state
 import server/store
-import ./filing { CaseId, Reference }
+import ./clearance { Clearance, every_clearance }
+import ./filing { CaseId, Filing, Reference }
 import ./rejection { Rejection }
+import ./tax_return { TaxReturn }
 
+// One connection. An examiner who connects twice is treated as two examiners.
+pub type SeatId = distinct Int
+
+// This is kept for every return, even a clean or a resolved one.
 data Receipt { case: CaseId }
 
-pub type Desk { receipts: store.Table<Reference, Receipt> = store.Table() }
+data Hold { case: CaseId }
+
+// There's a queue for each clearance that a return can need, so an examiner's search never passes
+// over returns that they aren't cleared for.
+data BacklogIndexes { queue: store.Index<Clearance> }
+
+BacklogIndexes is store.Indexes<CaseId, Filing> {
+  fn add_keys(edit self, _case: CaseId, filing: Filing) { @queue.add(filing.needs) }
+}
+
+data HoldIndexes { case: store.Index<CaseId> }
+
+HoldIndexes is store.Indexes<SeatId, Hold> {
+  fn add_keys(edit self, _seat: SeatId, hold: Hold) { @case.add(hold.case) }
+}
+
+pub type Desk {
+  receipts: store.Table<Reference, Receipt> = store.Table(),
+
+  // The unresolved returns, including those that are held.
+  backlog: store.Table<CaseId, Filing, store.InMemory, BacklogIndexes> = store.Table(),
+
+  // A hold lasts no longer than its connection, so it isn't saved.
+  holds: store.Table<SeatId, Hold, store.Unsaved, HoldIndexes> = store.Table(),
+}
 
 pub Desk is store.Tables
 
@@ -16,9 +46,61 @@ pub Desk is saved_state.Stored {
 
 pub const database = saved_state.Database<Desk>.new()
 
-pub fn Desk.receive(edit self, reference: Reference) -> CaseId {
+pub fn Desk.new() -> Desk { Desk {} }
+
+// ## Receiving
+
+// Gives the return a case number, and adds it to the backlog if it fails validation.
+pub fn Desk.receive(edit self, tax_return: TaxReturn) -> (CaseId, Filing) {
+  reference = tax_return.reference
   if @receipts.has(reference) { fail Rejection.duplicate }
+
   case = CaseId(@receipts.size() + 1)
+  filing = Filing { reference, needs: Clearance { reasons: tax_return.validate() } }
   @receipts.insert(reference, Receipt { case })
-  case
+  if filing.is_flagged() { @backlog.insert(case, filing) }
+  (case, filing)
+}
+
+// ## Handing out
+
+fn Desk.is_eligible(self, case: CaseId) -> Bool { @holds.count_by(it => it.case, case) == 0 }
+
+fn Desk.oldest_in_queue(self, needs: Clearance) -> CaseId? {
+  for row in @backlog.all_with_key(it => it.queue, needs) {
+    if @is_eligible(row.key()) { return row.key() }
+  }
+
+  none
+}
+
+fn Desk.oldest_for(self, cleared: Clearance) -> CaseId? {
+  every_clearance
+    .filter(needs => cleared.covers(needs))
+    .filter_map(needs => @oldest_in_queue(needs))
+    .min()
+}
+
+// Gives the seat the oldest eligible return that it's cleared for, if there is one.
+pub fn Desk.hand_out(edit self, seat: SeatId, cleared: Clearance) -> (CaseId, Filing)? {
+  if @holds.has(seat) { fail Rejection.holding }
+  case = try @oldest_for(cleared)
+  filing = @backlog.get(case) else panic("the case was found in the backlog")
+  @holds.insert(seat, Hold { case })
+  (case, filing)
+}
+
+// ## Ending a hold
+
+// Returns the case that the seat held, which keeps its place in the queue.
+pub fn Desk.release(edit self, seat: SeatId) -> CaseId? {
+  hold = try @holds.get(seat)
+  @holds.remove(seat)
+  hold.case
+}
+
+pub fn Desk.resolve(edit self, seat: SeatId, case: CaseId) {
+  if @holds.get(seat)?.case != case { fail Rejection.not_held }
+  @holds.remove(seat)
+  @backlog.remove(case)
 }

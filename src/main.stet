@@ -9,6 +9,7 @@ import tasks
 import server/listener
 import server/saved_state
 import ./desk { database }
+import ./lobby { Lobby, Room }
 import ./staff { Staff }
 import ./talk
 
@@ -36,7 +37,7 @@ fn main() {
   data: Path = options.data?.path() else "data"
   with Log = logging.JsonLogger.new() {
     staff = Staff.load(options.staff.path())
-    with saved_state.Store = database.open_in(data) {
+    with saved_state.Store = database.open_in(data), Lobby = Room() {
       database.upkeep().run(() => run_listener(options.listen, staff))
     }
   }

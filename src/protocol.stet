@@ -1,6 +1,6 @@
 // Parses a line into a request. README.md lists the commands.
 import json { Json }
-import ./filing { Reference }
+import ./filing { CaseId, Reference }
 import ./rejection { Rejection }
 import ./tax_number { TaxNumber }
 import ./tax_return { TaxReturn }
@@ -19,7 +19,7 @@ data Submission is Json {
   attached: List<Text> = [],
 }
 
-pub type Request = submit(TaxReturn)
+pub type Request = submit(TaxReturn) | next | resolve(CaseId)
 
 // Returns the token in a connection's first line.
 pub fn parse_login(line: [u8]) -> Str {
@@ -31,8 +31,14 @@ pub fn parse(line: [u8]) -> Request {
   (command, argument) = text.cut(' ')
   match command {
     "SUBMIT" => :submit(parse_submission(argument else fail Rejection.bad))
+    "NEXT" => if argument is none { :next } else { fail Rejection.bad }
+    "RESOLVE" => :resolve(parse_case(argument))
     else => fail Rejection.unknown
   }
+}
+
+fn parse_case(argument: Str?) -> CaseId {
+  CaseId(argument?.parse_digits(10) else fail Rejection.bad)
 }
 
 // Unknown fields are refused, so that a misspelled one can't change how a return is handled.

@@ -6,3 +6,5 @@ pub type Rejection =
   | unknown    // There's no such command.
   | bad        // An argument is missing, malformed or out of range.
   | duplicate  // A return with that reference has been received already.
+  | holding    // This connection already holds a return.
+  | not_held   // This connection doesn't hold that case.

@@ -1,10 +1,18 @@
 // Helpers for the tests that run the real main on a simulated network, disk and clock.
+import json
 import server/scenarios { write_bytes }
 import ./main
+import ./reasons { Reason }
+
+// These all pass the check.
+pub const taxpayers: List<Text> = ["046454286", "130692544", "999999998", "123456782"]
 
 const staff_file = `
   {
     "office": {"submits": true},
+    "ann": {"examines": ["bad_number", "mismatched_totals", "missing_schedule"]},
+    "bo": {"examines": ["bad_number", "mismatched_totals", "missing_schedule"]},
+    "cy": {"examines": ["mismatched_totals"]},
     "sue": {}
   }
   `
@@ -12,7 +20,7 @@ const staff_file = `
 pub fn token_of(name: Str) -> Text { "token-for-the-tests-{name}" }
 
 pub fn with_server(scene: fn()) {
-  tokens = ["office", "sue"].map(name => "{name}:{token_of(name)}").join(",")
+  tokens = ["office", "ann", "bo", "cy", "sue"].map(name => "{name}:{token_of(name)}").join(",")
   scenarios.run(
     main.main,
     settings: ["--listen", "127.0.0.1:8090", "--staff", "staff.json", "TOKENS={tokens}"],
@@ -36,3 +44,28 @@ pub fn reconnect(names: [Str]) {
   for name in names { scenarios.close(name) }
   sign_in(names)
 }
+
+// Returns a SUBMIT line. It's `number` that decides whether the return is flagged as :bad_number.
+pub fn submission(reference: Str, number: Str, faults: [Reason]) -> Text {
+  required: List<Text> = if faults.has(:missing_schedule) { ["C"] } else { [] }
+  lines: List<Int> = [1, 2]
+  fields = json.object()
+    .put("reference", reference)
+    .put("number", number)
+    .put("total", if faults.has(:mismatched_totals) { 4 } else { 3 })
+    .put("lines", lines)
+    .put("required", required)
+  "SUBMIT {fields.finish()}"
+}
+
+pub fn submit(reference: Str, number: Str, faults: [Reason]) {
+  expect send("office", submission(reference, number, faults)).starts_with("OK ")
+}
+
+// Returns the case in a reply to NEXT.
+pub fn case_in(reply: Str) -> Int? fails json.Error {
+  if reply == "NONE" { return none }
+  json.parse(reply.strip_prefix("OK ") else panic("the reply is {reply}")).at("case").int()
+}
+
+pub fn next_case(examiner: Str) -> Int? { case_in(send(examiner, "NEXT")) }

@@ -4,10 +4,16 @@ import net
 import settings
 import server/auth_throttle
 import server/config
+import ./clearance { Clearance }
+import ./reasons { Reason, Reasons }
 import ./rejection { Rejection }
 
 // An entry in the staff file. Whatever it leaves out is forbidden.
-pub data Rights is Json { submits: Bool = false }
+pub data Rights is Json { submits: Bool = false, examines: List<Reason> = [] }
+
+pub fn Rights.is_examiner(self) -> Bool { not @examines.is_empty() }
+
+pub fn Rights.clearance(self) -> Clearance { Clearance { reasons: Reasons.of(@examines) } }
 
 pub data Member { name: Text, rights: Rights }
 

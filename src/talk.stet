@@ -4,15 +4,19 @@ import logging
 import net
 import tasks
 import server/listener
-import ./commands
+import ./commands { Session }
 import ./protocol
 import ./rejection { Rejection }
-import ./staff { Member, Staff }
+import ./staff { Staff }
 
 const max_login_size = 1 << 10
 const max_line_size = 64 << 10
 
+// An examiner is silent for as long as a return takes. This frees one that was left overnight.
+const signed_in_timeout = 12h
+
 pub const options: listener.Options = listener.Options {
+  request_read_timeout: 60s,
   shutdown_timeout: 4s,
   limits: tasks.Limits { cpu: :per_slice(10s), memory: (1 << 20) + 16 * max_line_size },
 }
@@ -26,21 +30,23 @@ pub fn handle_connection(edit connection: listener.Connection, staff: Staff) {
   }
 
   connection.send("OK\n")
-  answer_requests(edit connection, member)
+  connection.idle_timeout = signed_in_timeout
+  answer_requests(edit connection, Session(member))
 }
 
-fn answer_requests(edit connection: listener.Connection, member: Member) {
+fn answer_requests(edit connection: listener.Connection, session: Session) {
   loop {
     connection.mark_idle()  // A shutdown doesn't wait for a connection that is between requests.
     line = connection.read_line(max_line_size)
-    reply = commands.run(member, protocol.parse(line)) catch e {
+    reply = session.run(protocol.parse(line)) catch e {
       match e {
         // The client may be speaking another protocol, so its later lines mustn't run as commands.
         Rejection(:unknown) => return connection.send("ERR unknown\n")
         Rejection(reason) => "ERR {reason.name}"
         error.Error(failure) => {
           logging.error("can't save a change", [("cause", "{failure}")])
-          return connection.send("ERR down\n")
+          connection.send("ERR down\n")
+          return connection.flush()  // Dropping the session may wait until the disk works again.
         }
       }
     }

@@ -1,0 +1,75 @@
+// How examiners take returns and finish with them, tested on the real main.
+import server/scenarios { checkpoint, close, power_loss, set_disk_fault, start, wait }
+import ./scenes { next_case, reconnect, send, sign_in, submit, taxpayers, with_server }
+
+with scenarios
+
+test "an examiner gets the oldest return that they're cleared for" {
+  with_server(() => {
+    sign_in(["office", "ann", "bo", "cy"])
+    submit("clean", taxpayers[0], [])
+    submit("both", taxpayers[1], [:mismatched_totals, :missing_schedule])
+    submit("schedule", taxpayers[2], [:missing_schedule])
+    submit("totals", taxpayers[3], [:mismatched_totals])
+
+    expect next_case("cy") == 4
+    expect send("ann", "NEXT")
+      == `OK {"case":2,"reference":"both","reasons":["mismatched_totals","missing_schedule"]}`
+    expect next_case("bo") == 3
+    expect send("ann", "RESOLVE 2") == "OK"
+    expect next_case("ann") is none
+  })
+}
+
+test "an examiner holds one return at a time, and can resolve only that one" {
+  with_server(() => {
+    sign_in(["office", "ann", "bo"])
+    submit("a", taxpayers[0], [:mismatched_totals])
+    submit("b", taxpayers[1], [:mismatched_totals])
+    expect send("office", "NEXT") == "ERR forbidden"
+
+    expect next_case("ann") == 1
+    expect send("ann", "NEXT") == "ERR holding"
+    expect send("ann", "RESOLVE 2") == "ERR not_held"
+    expect send("bo", "RESOLVE 1") == "ERR not_held"
+    expect send("ann", "RESOLVE 1") == "OK"
+    expect send("ann", "RESOLVE 1") == "ERR not_held"
+  })
+}
+
+test "a workstation that disconnects gives its return back, whatever state the disk is in" {
+  with_server(() => {
+    sign_in(["office", "ann", "bo"])
+    submit("a", taxpayers[0], [:mismatched_totals])
+    expect next_case("ann") == 1
+    wait(3h)
+    expect next_case("bo") is none
+
+    since = checkpoint()
+    set_disk_fault(each(:ok, :full, :error))
+    _ = send("office", scenes.submission("b", taxpayers[1], []))
+    close("ann")
+    wait(1s)
+    set_disk_fault(:ok)
+    wait(1m)
+    expect next_case("bo") == 1
+    expect since.was_logged("returned on disconnect")
+  })
+}
+
+test "after a power failure, a held return is back in the queue and a resolved one isn't" {
+  with_server(() => {
+    sign_in(["office", "ann", "bo"])
+    submit("a", taxpayers[0], [:mismatched_totals])
+    submit("b", taxpayers[1], [:mismatched_totals])
+    expect next_case("ann") == 1
+    expect next_case("bo") == 2
+    expect send("ann", "RESOLVE 1") == "OK"
+
+    power_loss()
+    start([])
+    reconnect(["ann", "bo"])
+    expect next_case("ann") == 2
+    expect next_case("bo") is none
+  })
+}
