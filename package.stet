@@ -5,3 +5,6 @@ limits src/main.stet
   may listen on $--listen
   may read $BACKUP_SENT, $--staff
   may edit $--data, data
+
+  // An identification number is shown only to the examiner who is handed its return.
+  only src/handout, src/tax_number may use src/tax_number.TaxNumber.disclose

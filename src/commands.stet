@@ -5,6 +5,7 @@ import tasks
 import server/rules
 import ./desk { database, SeatId }
 import ./filing { CaseId, Filing }
+import ./handout
 import ./lobby { Lobby }
 import ./protocol { Request }
 import ./rejection { Rejection }
@@ -63,11 +64,7 @@ fn Session.next(self) -> Text {
   (case, filing) = database.change(rules.no_caller(), (desk, _) => desk.hand_out(@seat, cleared))
     else return "NONE"
   log_event("handed out", case, @member)
-  handout = json.object()
-    .put("case", Int(case))
-    .put("reference", filing.reference)
-    .put("reasons", filing.needs.reasons.list())
-  "OK {handout.finish()}"
+  "OK {handout.describe(case, filing, database.state().taxpayers)}"
 }
 
 fn Session.resolve(self, case: CaseId) -> Text {

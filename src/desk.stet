@@ -4,6 +4,7 @@ import server/store
 import ./clearance { Clearance, every_clearance }
 import ./filing { CaseId, Filing, Reference }
 import ./rejection { Rejection }
+import ./tax_number { Register, TaxpayerId }
 import ./tax_return { TaxReturn }
 
 // One connection. An examiner who connects twice is treated as two examiners.
@@ -12,7 +13,7 @@ pub type SeatId = distinct Int
 // This is kept for every return, even a clean or a resolved one.
 data Receipt { case: CaseId }
 
-data Hold { case: CaseId }
+data Hold { case: CaseId, taxpayer: TaxpayerId }
 
 // There's a queue for each clearance that a return can need, so an examiner's search never passes
 // over returns that they aren't cleared for.
@@ -22,13 +23,14 @@ BacklogIndexes is store.Indexes<CaseId, Filing> {
   fn add_keys(edit self, _case: CaseId, filing: Filing) { @queue.add(filing.needs) }
 }
 
-data HoldIndexes { case: store.Index<CaseId> }
+data HoldIndexes { taxpayer: store.Index<TaxpayerId> }
 
 HoldIndexes is store.Indexes<SeatId, Hold> {
-  fn add_keys(edit self, _seat: SeatId, hold: Hold) { @case.add(hold.case) }
+  fn add_keys(edit self, _seat: SeatId, hold: Hold) { @taxpayer.add(hold.taxpayer) }
 }
 
 pub type Desk {
+  pub readonly taxpayers: Register = Register(),
   receipts: store.Table<Reference, Receipt> = store.Table(),
 
   // The unresolved returns, including those that are held.
@@ -56,7 +58,8 @@ pub fn Desk.receive(edit self, tax_return: TaxReturn) -> (CaseId, Filing) {
   if @receipts.has(reference) { fail Rejection.duplicate }
 
   case = CaseId(@receipts.size() + 1)
-  filing = Filing { reference, needs: Clearance { reasons: tax_return.validate() } }
+  taxpayer = @taxpayers.enroll(tax_return.number)
+  filing = Filing { reference, taxpayer, needs: Clearance { reasons: tax_return.validate() } }
   @receipts.insert(reference, Receipt { case })
   if filing.is_flagged() { @backlog.insert(case, filing) }
   (case, filing)
@@ -64,11 +67,16 @@ pub fn Desk.receive(edit self, tax_return: TaxReturn) -> (CaseId, Filing) {
 
 // ## Handing out
 
-fn Desk.is_eligible(self, case: CaseId) -> Bool { @holds.count_by(it => it.case, case) == 0 }
+fn Desk.is_held(self, taxpayer: TaxpayerId) -> Bool {
+  @holds.count_by(it => it.taxpayer, taxpayer) > 0
+}
+
+// A return that's held isn't eligible, since its own taxpayer is held.
+fn Desk.is_eligible(self, filing: Filing) -> Bool { not @is_held(filing.taxpayer) }
 
 fn Desk.oldest_in_queue(self, needs: Clearance) -> CaseId? {
   for row in @backlog.all_with_key(it => it.queue, needs) {
-    if @is_eligible(row.key()) { return row.key() }
+    if @is_eligible(row.value()) { return row.key() }
   }
 
   none
@@ -86,7 +94,7 @@ pub fn Desk.hand_out(edit self, seat: SeatId, cleared: Clearance) -> (CaseId, Fi
   if @holds.has(seat) { fail Rejection.holding }
   case = try @oldest_for(cleared)
   filing = @backlog.get(case) else panic("the case was found in the backlog")
-  @holds.insert(seat, Hold { case })
+  @holds.insert(seat, Hold { case, taxpayer: filing.taxpayer })
   (case, filing)
 }
 

@@ -14,7 +14,8 @@ test "an examiner gets the oldest return that they're cleared for" {
 
     expect next_case("cy") == 4
     expect send("ann", "NEXT")
-      == `OK {"case":2,"reference":"both","reasons":["mismatched_totals","missing_schedule"]}`
+      == `OK {"case":2,"reference":"both","number":"130692544",`
+        + `"reasons":["mismatched_totals","missing_schedule"]}`
     expect next_case("bo") == 3
     expect send("ann", "RESOLVE 2") == "OK"
     expect next_case("ann") is none
@@ -34,6 +35,22 @@ test "an examiner holds one return at a time, and can resolve only that one" {
     expect send("bo", "RESOLVE 1") == "ERR not_held"
     expect send("ann", "RESOLVE 1") == "OK"
     expect send("ann", "RESOLVE 1") == "ERR not_held"
+  })
+}
+
+test "a taxpayer's other filings are passed over while one is held" {
+  with_server(() => {
+    sign_in(["office", "ann", "bo"])
+    submit("2025", "046454286", [:mismatched_totals])
+    submit("2026", "046-454-286", [:missing_schedule])
+    submit("other", taxpayers[1], [:mismatched_totals])
+
+    expect next_case("ann") == 1
+    expect next_case("bo") == 3
+    expect send("bo", "RESOLVE 3") == "OK"
+    expect next_case("bo") is none
+    expect send("ann", "RESOLVE 1") == "OK"
+    expect next_case("bo") == 2
   })
 }
 

@@ -1,4 +1,6 @@
 // Taxpayer identification numbers. They're sealed, so other modules can't print or compare one.
+// Everywhere else a taxpayer is a TaxpayerId, which says nothing about their number.
+import server/store
 
 const digit_count = 9
 
@@ -12,6 +14,9 @@ pub fn TaxNumber.new(written: Str) -> TaxNumber {
 }
 
 pub fn TaxNumber.passes_check(self) -> Bool { has_check_digit(reveal @characters.bytes) }
+
+// This is the only way to read a number. package.stet says which module may call it.
+pub fn TaxNumber.disclose(self) -> Text { reveal @characters }
 
 // The Luhn check: every second digit is doubled, and the digits of the results add up to a
 // multiple of ten.
@@ -27,4 +32,33 @@ fn has_check_digit(characters: [u8]) -> Bool {
   }
 
   sum % 10 == 0
+}
+
+// ## The register
+
+pub type TaxpayerId = distinct Int
+
+// The store can't save a seal, so the register's tables are private instead.
+pub type Register {
+  ids: store.Table<Text, TaxpayerId> = store.Table(),
+  numbers: store.Table<TaxpayerId, Text> = store.Table(),
+}
+
+pub Register is store.Tables
+
+pub fn Register.new() -> Register { Register {} }
+
+// Returns the id of the taxpayer with this number, and adds them if they're new.
+pub fn Register.enroll(edit self, number: TaxNumber) -> TaxpayerId {
+  characters = number.disclose()
+  if @ids.get(characters) is some(known) { return known }
+
+  id = TaxpayerId(@numbers.size() + 1)
+  @numbers.insert(id, characters)
+  @ids.insert(characters, id)
+  id
+}
+
+pub fn Register.number_of(self, id: TaxpayerId) -> TaxNumber {
+  TaxNumber { characters: Hidden(@numbers.get(id) else panic("no taxpayer is ever removed")) }
 }

@@ -17,3 +17,11 @@ test "any one mistyped digit fails the check" {
     }
   }
 }
+
+test "a number is one taxpayer's, however it's punctuated" {
+  var register = Register()
+  first = register.enroll(TaxNumber("046-454-286"))
+  expect register.enroll(TaxNumber("046454287")) != first
+  expect register.enroll(TaxNumber(" 046 454 286")) == first
+  expect register.number_of(first).disclose() == "046454286"
+}
