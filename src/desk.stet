@@ -2,7 +2,7 @@
 import server/saved_state
 import server/store
 import ./clearance { Clearance, every_clearance }
-import ./filing { CaseId, Filing, Reference }
+import ./filing { CaseId, Filers, Filing, Reference }
 import ./rejection { Rejection }
 import ./tax_number { Register, TaxpayerId }
 import ./tax_return { TaxReturn }
@@ -10,10 +10,10 @@ import ./tax_return { TaxReturn }
 // One connection. An examiner who connects twice is treated as two examiners.
 pub type SeatId = distinct Int
 
-// This is kept for every return, even a clean or a resolved one.
-data Receipt { case: CaseId }
+// What a later amendment needs to know. It's kept for every return, even a clean or a resolved one.
+data Receipt { first_filer: TaxpayerId, amendments_wait_for: CaseId? }
 
-data Hold { case: CaseId, taxpayer: TaxpayerId }
+data Hold { case: CaseId, filers: Filers }
 
 // There's a queue for each clearance that a return can need, so an examiner's search never passes
 // over returns that they aren't cleared for.
@@ -26,7 +26,10 @@ BacklogIndexes is store.Indexes<CaseId, Filing> {
 data HoldIndexes { taxpayer: store.Index<TaxpayerId> }
 
 HoldIndexes is store.Indexes<SeatId, Hold> {
-  fn add_keys(edit self, _seat: SeatId, hold: Hold) { @taxpayer.add(hold.taxpayer) }
+  fn add_keys(edit self, _seat: SeatId, hold: Hold) {
+    @taxpayer.add(hold.filers.stated)
+    @taxpayer.add(hold.filers.first)
+  }
 }
 
 pub type Desk {
@@ -56,13 +59,31 @@ pub fn Desk.new() -> Desk { Desk {} }
 pub fn Desk.receive(edit self, tax_return: TaxReturn) -> (CaseId, Filing) {
   reference = tax_return.reference
   if @receipts.has(reference) { fail Rejection.duplicate }
+  original = @original_of(tax_return)
 
   case = CaseId(@receipts.size() + 1)
-  taxpayer = @taxpayers.enroll(tax_return.number)
-  filing = Filing { reference, taxpayer, needs: Clearance { reasons: tax_return.validate() } }
-  @receipts.insert(reference, Receipt { case })
+  stated = @taxpayers.enroll(tax_return.number)
+  filing = Filing {
+    reference,
+    filers: Filers { stated, first: original?.first_filer else stated },
+    needs: Clearance { reasons: tax_return.validate() },
+    amends: tax_return.amends,
+    waits_for: original?.amendments_wait_for,
+  }
+
+  @receipts.insert(reference, Receipt {
+    first_filer: filing.filers.first,
+    amendments_wait_for: if filing.is_flagged() { case } else { filing.waits_for },
+  })
+
   if filing.is_flagged() { @backlog.insert(case, filing) }
   (case, filing)
+}
+
+// An amendment that came first is refused, or it could be worked before its original was flagged.
+fn Desk.original_of(self, tax_return: TaxReturn) -> Receipt? {
+  reference = try tax_return.amends
+  @receipts.get(reference) else fail Rejection.no_original
 }
 
 // ## Handing out
@@ -72,7 +93,10 @@ fn Desk.is_held(self, taxpayer: TaxpayerId) -> Bool {
 }
 
 // A return that's held isn't eligible, since its own taxpayer is held.
-fn Desk.is_eligible(self, filing: Filing) -> Bool { not @is_held(filing.taxpayer) }
+fn Desk.is_eligible(self, filing: Filing) -> Bool {
+  if filing.waits_for is some(original) and @backlog.has(original) { return false }
+  not @is_held(filing.filers.stated) and not @is_held(filing.filers.first)
+}
 
 fn Desk.oldest_in_queue(self, needs: Clearance) -> CaseId? {
   for row in @backlog.all_with_key(it => it.queue, needs) {
@@ -94,7 +118,7 @@ pub fn Desk.hand_out(edit self, seat: SeatId, cleared: Clearance) -> (CaseId, Fi
   if @holds.has(seat) { fail Rejection.holding }
   case = try @oldest_for(cleared)
   filing = @backlog.get(case) else panic("the case was found in the backlog")
-  @holds.insert(seat, Hold { case, taxpayer: filing.taxpayer })
+  @holds.insert(seat, Hold { case, filers: filing.filers })
   (case, filing)
 }
 

@@ -10,6 +10,19 @@ pub type Reference = Text where 1 <= it.size <= max_reference_size
 // The desk numbers returns from 1 as it receives them, so a lower case number is an older return.
 pub type CaseId = distinct Int
 
-pub data Filing { reference: Reference, taxpayer: TaxpayerId, needs: Clearance }
+// Whose filing it is. The two differ if an amendment corrects or mistypes the number that the first
+// original had, and then it counts as a filing of both.
+pub data Filers { stated: TaxpayerId, first: TaxpayerId }
+
+pub data Filing {
+  reference: Reference,
+  filers: Filers,
+  needs: Clearance,
+  amends: Reference?,
+
+  // The case that has to be resolved first. That's the return that this one amends, or if that was
+  // a clean amendment, whatever it would have waited for.
+  waits_for: CaseId?,
+}
 
 pub fn Filing.is_flagged(self) -> Bool { not @needs.reasons.is_empty() }

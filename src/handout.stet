@@ -4,10 +4,11 @@ import ./filing { CaseId, Filing }
 import ./tax_number { Register }
 
 pub fn describe(case: CaseId, filing: Filing, taxpayers: Register) -> Text {
-  json.object()
+  var fields = json.object()
     .put("case", Int(case))
     .put("reference", filing.reference)
-    .put("number", taxpayers.number_of(filing.taxpayer).disclose())
+    .put("number", taxpayers.number_of(filing.filers.stated).disclose())
     .put("reasons", filing.needs.reasons.list())
-    .finish()
+  if filing.amends is some(original) { fields = fields.put("amends", original) }
+  fields.finish()
 }

@@ -17,6 +17,7 @@ data Submission is Json {
   lines: List<Int>,
   required: List<Text> = [],
   attached: List<Text> = [],
+  amends: Reference?,
 }
 
 pub type Request = submit(TaxReturn) | next | resolve(CaseId)
@@ -44,6 +45,6 @@ fn parse_case(argument: Str?) -> CaseId {
 // Unknown fields are refused, so that a misspelled one can't change how a return is handled.
 fn parse_submission(text: Str) -> TaxReturn {
   submission = json.decode_strict<Submission>(text) catch _ { fail Rejection.bad }
-  Submission { reference, number, total, lines, required, attached } = take submission
-  TaxReturn { reference, number: TaxNumber(number), total, lines, required, attached }
+  Submission { reference, number, total, lines, required, attached, amends } = take submission
+  TaxReturn { reference, number: TaxNumber(number), total, lines, required, attached, amends }
 }

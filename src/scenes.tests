@@ -46,20 +46,21 @@ pub fn reconnect(names: [Str]) {
 }
 
 // Returns a SUBMIT line. It's `number` that decides whether the return is flagged as :bad_number.
-pub fn submission(reference: Str, number: Str, faults: [Reason]) -> Text {
+pub fn submission(reference: Str, number: Str, faults: [Reason], amends: Str? = none) -> Text {
   required: List<Text> = if faults.has(:missing_schedule) { ["C"] } else { [] }
   lines: List<Int> = [1, 2]
-  fields = json.object()
+  var fields = json.object()
     .put("reference", reference)
     .put("number", number)
     .put("total", if faults.has(:mismatched_totals) { 4 } else { 3 })
     .put("lines", lines)
     .put("required", required)
+  if amends is some(original) { fields = fields.put("amends", original) }
   "SUBMIT {fields.finish()}"
 }
 
-pub fn submit(reference: Str, number: Str, faults: [Reason]) {
-  expect send("office", submission(reference, number, faults)).starts_with("OK ")
+pub fn submit(reference: Str, number: Str, faults: [Reason], amends: Str? = none) {
+  expect send("office", submission(reference, number, faults, amends)).starts_with("OK ")
 }
 
 // Returns the case in a reply to NEXT.

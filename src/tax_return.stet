@@ -10,6 +10,7 @@ pub data TaxReturn {
   lines: List<Int>,      // The amounts that should add up to it.
   required: List<Text>,  // The schedules that it calls for.
   attached: List<Text>,  // The schedules that came with it.
+  amends: Reference? = none,
 }
 
 pub fn TaxReturn.validate(self) -> Reasons {
