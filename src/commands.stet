@@ -4,7 +4,7 @@ import logging
 import tasks
 import server/rules
 import ./desk { database, SeatId }
-import ./filing { CaseId, Filing }
+import ./filing { CaseId, Outcome }
 import ./handout
 import ./lobby { Lobby }
 import ./protocol { Request }
@@ -42,14 +42,14 @@ pub fn Session.run(self, request: Request) -> Text {
   match request {
     :submit(tax_return) => @submit(tax_return)
     :next => @next()
-    :resolve(case) => @resolve(case)
+    :finish(case, outcome) => @finish(case, outcome)
   }
 }
 
 fn is_allowed(rights: Rights, request: Request) -> Bool {
   match request {
     :submit(_) => rights.submits
-    :next | :resolve(_) => rights.is_examiner()
+    :next | :finish(_, _) => rights.is_examiner()
   }
 }
 
@@ -67,8 +67,14 @@ fn Session.next(self) -> Text {
   "OK {handout.describe(case, filing, database.state().taxpayers)}"
 }
 
-fn Session.resolve(self, case: CaseId) -> Text {
-  database.change(rules.no_caller(), (desk, _) => desk.resolve(@seat, case))
-  log_event("resolved", case, @member)
+fn Session.finish(self, case: CaseId, outcome: Outcome) -> Text {
+  database.change(rules.no_caller(), (desk, _) => desk.finish(@seat, case, outcome))
+  event: LogLine = match outcome {
+    :resolved => "resolved"
+    :escalated => "escalated"
+    :handed_back => "handed back"
+  }
+
+  log_event(event, case, @member)
   "OK"
 }

@@ -2,7 +2,7 @@
 import server/saved_state
 import server/store
 import ./clearance { Clearance, every_clearance }
-import ./filing { CaseId, Filers, Filing, Reference }
+import ./filing { CaseId, Filers, Filing, Outcome, Reference }
 import ./rejection { Rejection }
 import ./tax_number { Register, TaxpayerId }
 import ./tax_return { TaxReturn }
@@ -131,8 +131,19 @@ pub fn Desk.release(edit self, seat: SeatId) -> CaseId? {
   hold.case
 }
 
-pub fn Desk.resolve(edit self, seat: SeatId, case: CaseId) {
+// Only a resolved return leaves the backlog. Any other keeps its place.
+pub fn Desk.finish(edit self, seat: SeatId, case: CaseId, outcome: Outcome) {
   if @holds.get(seat)?.case != case { fail Rejection.not_held }
+  match outcome {
+    :resolved => @backlog.remove(case)
+    :escalated => {
+      var filing = @backlog.get(case) else panic("a held case is in the backlog")
+      if filing.needs.is_senior { fail Rejection.escalated }
+      filing.needs.is_senior = true
+      @backlog.put(case, filing)
+    }
+    :handed_back => {}
+  }
+
   @holds.remove(seat)
-  @backlog.remove(case)
 }

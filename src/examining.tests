@@ -54,6 +54,39 @@ test "a taxpayer's other filings are passed over while one is held" {
   })
 }
 
+test "a return that's handed back keeps its place" {
+  with_server(() => {
+    sign_in(["office", "ann", "bo"])
+    submit("a", taxpayers[0], [:mismatched_totals])
+    submit("b", taxpayers[1], [:mismatched_totals])
+    expect next_case("ann") == 1
+    expect send("bo", "HANDBACK 1") == "ERR not_held"
+    expect send("ann", "HANDBACK 1") == "OK"
+    expect next_case("bo") == 1
+  })
+}
+
+test "an escalated return goes to a senior examiner, and its amendment goes on waiting" {
+  with_server(() => {
+    sign_in(["office", "ann", "dee"])
+    submit("a", taxpayers[0], [:mismatched_totals])
+    submit("a2", taxpayers[0], [:mismatched_totals], amends: "a")
+    expect next_case("ann") == 1
+    expect send("ann", "ESCALATE 1") == "OK"
+
+    power_loss()
+    start([])
+    reconnect(["ann", "dee"])
+    expect next_case("ann") is none
+    expect send("dee", "NEXT")
+      == `OK {"case":1,"reference":"a","number":"046454286",`
+        + `"reasons":["mismatched_totals"],"escalated":true}`
+    expect send("dee", "ESCALATE 1") == "ERR escalated"
+    expect send("dee", "RESOLVE 1") == "OK"
+    expect next_case("ann") == 2
+  })
+}
+
 test "a workstation that disconnects gives its return back, whatever state the disk is in" {
   with_server(() => {
     sign_in(["office", "ann", "bo"])

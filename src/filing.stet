@@ -26,3 +26,6 @@ pub data Filing {
 }
 
 pub fn Filing.is_flagged(self) -> Bool { not @needs.reasons.is_empty() }
+
+// What an examiner does with a return that they hold.
+pub type Outcome = resolved | escalated | handed_back

@@ -9,6 +9,7 @@ pub fn describe(case: CaseId, filing: Filing, taxpayers: Register) -> Text {
     .put("reference", filing.reference)
     .put("number", taxpayers.number_of(filing.filers.stated).disclose())
     .put("reasons", filing.needs.reasons.list())
+  if filing.needs.is_senior { fields = fields.put("escalated", true) }
   if filing.amends is some(original) { fields = fields.put("amends", original) }
   fields.finish()
 }

@@ -1,6 +1,6 @@
 // Parses a line into a request. README.md lists the commands.
 import json { Json }
-import ./filing { CaseId, Reference }
+import ./filing { CaseId, Outcome, Reference }
 import ./rejection { Rejection }
 import ./tax_number { TaxNumber }
 import ./tax_return { TaxReturn }
@@ -20,7 +20,7 @@ data Submission is Json {
   amends: Reference?,
 }
 
-pub type Request = submit(TaxReturn) | next | resolve(CaseId)
+pub type Request = submit(TaxReturn) | next | finish(case: CaseId, outcome: Outcome)
 
 // Returns the token in a connection's first line.
 pub fn parse_login(line: [u8]) -> Str {
@@ -33,7 +33,9 @@ pub fn parse(line: [u8]) -> Request {
   match command {
     "SUBMIT" => :submit(parse_submission(argument else fail Rejection.bad))
     "NEXT" => if argument is none { :next } else { fail Rejection.bad }
-    "RESOLVE" => :resolve(parse_case(argument))
+    "RESOLVE" => :finish(parse_case(argument), :resolved)
+    "ESCALATE" => :finish(parse_case(argument), :escalated)
+    "HANDBACK" => :finish(parse_case(argument), :handed_back)
     else => fail Rejection.unknown
   }
 }

@@ -9,3 +9,4 @@ pub type Rejection =
   | no_original  // The return that this one amends hasn't been received.
   | holding      // This connection already holds a return.
   | not_held     // This connection doesn't hold that case.
+  | escalated    // The return has been escalated already, and there's nobody above a senior.

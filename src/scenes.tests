@@ -13,6 +13,7 @@ const staff_file = `
     "ann": {"examines": ["bad_number", "mismatched_totals", "missing_schedule"]},
     "bo": {"examines": ["bad_number", "mismatched_totals", "missing_schedule"]},
     "cy": {"examines": ["mismatched_totals"]},
+    "dee": {"examines": ["mismatched_totals"], "senior": true},
     "sue": {}
   }
   `
@@ -20,7 +21,8 @@ const staff_file = `
 pub fn token_of(name: Str) -> Text { "token-for-the-tests-{name}" }
 
 pub fn with_server(scene: fn()) {
-  tokens = ["office", "ann", "bo", "cy", "sue"].map(name => "{name}:{token_of(name)}").join(",")
+  tokens =
+    ["office", "ann", "bo", "cy", "dee", "sue"].map(name => "{name}:{token_of(name)}").join(",")
   scenarios.run(
     main.main,
     settings: ["--listen", "127.0.0.1:8090", "--staff", "staff.json", "TOKENS={tokens}"],

@@ -9,11 +9,13 @@ import ./reasons { Reason, Reasons }
 import ./rejection { Rejection }
 
 // An entry in the staff file. Whatever it leaves out is forbidden.
-pub data Rights is Json { submits: Bool = false, examines: List<Reason> = [] }
+pub data Rights is Json { submits: Bool = false, examines: List<Reason> = [], senior: Bool = false }
 
 pub fn Rights.is_examiner(self) -> Bool { not @examines.is_empty() }
 
-pub fn Rights.clearance(self) -> Clearance { Clearance { reasons: Reasons.of(@examines) } }
+pub fn Rights.clearance(self) -> Clearance {
+  Clearance { reasons: Reasons.of(@examines), is_senior: @senior }
+}
 
 pub data Member { name: Text, rights: Rights }
 
