@@ -1,16 +1,19 @@
 // Carries out a signed-in member's requests. Each returns only once its change is safely on disk.
+import error
 import json
 import logging
 import tasks
+import server/listener
 import server/rules
-import ./desk { database, SeatId }
-import ./filing { CaseId, Outcome }
+import ./desk { database, Desk, SeatId }
+import ./filing { CaseId, Filing, Outcome }
 import ./handout
 import ./lobby { Lobby }
 import ./protocol { Request }
 import ./rejection { Rejection }
 import ./staff { Member, Rights }
 import ./tax_return { TaxReturn }
+import ./clearance { Clearance }
 
 // However a connection ends, its Session is dropped, which puts back the return that it held.
 pub unique type Session { seat: SeatId, member: Member } cleanup leave(seat, member)
@@ -22,7 +25,7 @@ pub fn Session.new(member: Member) -> Session { Session { seat: Lobby.new_seat()
 fn leave(seat: SeatId, member: Member) {
   if not member.rights.is_examiner() { return }
   loop {
-    released = database.change(rules.no_caller(), (desk, _) => desk.release(seat)) catch _ {
+    released = change(desk => desk.release(seat)) catch _ {
       if tasks.sleep(1s) is :woke { continue } else { return }
     }
 
@@ -31,17 +34,23 @@ fn leave(seat: SeatId, member: Member) {
   }
 }
 
+fn change<T: Copy + Owned>(apply: pure fn(edit Desk) -> T fails Rejection uses nothing) -> T {
+  outcome = database.change(rules.no_caller(), (desk, _) => apply(edit desk))
+  lobby.announce_change()
+  outcome
+}
+
 // A return is logged by its case number alone, since the office's reference may contain anything.
 fn log_event(event: LogLine, case: CaseId, member: Member) {
   logging.log(:info, event, [("by", "{member.name}")], [("case", Int(case))])
 }
 
 // Returns the reply.
-pub fn Session.run(self, request: Request) -> Text {
+pub fn Session.run(self, edit connection: listener.Connection, request: Request) -> Text {
   if not is_allowed(@member.rights, request) { fail Rejection.forbidden }
   match request {
     :submit(tax_return) => @submit(tax_return)
-    :next => @next()
+    :next(timeout) => @next(edit connection, timeout)
     :finish(case, outcome) => @finish(case, outcome)
   }
 }
@@ -49,26 +58,46 @@ pub fn Session.run(self, request: Request) -> Text {
 fn is_allowed(rights: Rights, request: Request) -> Bool {
   match request {
     :submit(_) => rights.submits
-    :next | :finish(_, _) => rights.is_examiner()
+    :next(_) | :finish(_, _) => rights.is_examiner()
   }
 }
 
 fn Session.submit(self, tax_return: TaxReturn) -> Text {
-  (case, filing) = database.change(rules.no_caller(), (desk, _) => desk.receive(tax_return))
+  (case, filing) = change(desk => desk.receive(tax_return))
   log_event(if filing.is_flagged() { "flagged" } else { "passed validation" }, case, @member)
   "OK {json.object().put("case", Int(case)).put("reasons", filing.needs.reasons.list()).finish()}"
 }
 
-fn Session.next(self) -> Text {
+fn Session.next(self, edit connection: listener.Connection, timeout: Duration) -> Text {
+  database.state().check_seat_is_free(@seat)
   cleared = @member.rights.clearance()
-  (case, filing) = database.change(rules.no_caller(), (desk, _) => desk.hand_out(@seat, cleared))
-    else return "NONE"
-  log_event("handed out", case, @member)
-  "OK {handout.describe(case, filing, database.state().taxpayers)}"
+  turn = lobby.wait_for_turn(edit connection, cleared, timeout, () => take_turn(@seat, cleared))
+  match turn else return "NONE" {
+    :handed(case, filing) => {
+      log_event("handed out", case, @member)
+      "OK {handout.describe(case, filing, database.state().taxpayers)}"
+    }
+    :failed(failure) => fail failure
+  }
+}
+
+// A wait can't pass a failure on, so it comes out as a value.
+type Turn = handed(CaseId, Filing) | failed(error.Error)
+
+fn take_turn(seat: SeatId, cleared: Clearance) -> Turn? {
+  handed = change(desk => desk.hand_out(seat, cleared)) catch e {
+    match e {
+      error.Error(failure) => return :failed(failure)
+      Rejection(_) => panic("the seat was free when it began to wait")
+    }
+  }
+
+  (case, filing) = try handed
+  :handed(case, filing)
 }
 
 fn Session.finish(self, case: CaseId, outcome: Outcome) -> Text {
-  database.change(rules.no_caller(), (desk, _) => desk.finish(@seat, case, outcome))
+  change(desk => desk.finish(@seat, case, outcome))
   event: LogLine = match outcome {
     :resolved => "resolved"
     :escalated => "escalated"

@@ -106,6 +106,8 @@ fn Desk.oldest_in_queue(self, needs: Clearance) -> CaseId? {
   none
 }
 
+pub fn Desk.has_eligible(self, needs: Clearance) -> Bool { @oldest_in_queue(needs) is not none }
+
 fn Desk.oldest_for(self, cleared: Clearance) -> CaseId? {
   every_clearance
     .filter(needs => cleared.covers(needs))
@@ -113,9 +115,13 @@ fn Desk.oldest_for(self, cleared: Clearance) -> CaseId? {
     .min()
 }
 
+pub fn Desk.check_seat_is_free(self, seat: SeatId) {
+  if @holds.has(seat) { fail Rejection.holding }
+}
+
 // Gives the seat the oldest eligible return that it's cleared for, if there is one.
 pub fn Desk.hand_out(edit self, seat: SeatId, cleared: Clearance) -> (CaseId, Filing)? {
-  if @holds.has(seat) { fail Rejection.holding }
+  @check_seat_is_free(seat)
   case = try @oldest_for(cleared)
   filing = @backlog.get(case) else panic("the case was found in the backlog")
   @holds.insert(seat, Hold { case, filers: filing.filers })

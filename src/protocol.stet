@@ -20,7 +20,10 @@ data Submission is Json {
   amends: Reference?,
 }
 
-pub type Request = submit(TaxReturn) | next | finish(case: CaseId, outcome: Outcome)
+pub type Request =
+  | submit(TaxReturn)
+  | next(timeout: Duration)
+  | finish(case: CaseId, outcome: Outcome)
 
 // Returns the token in a connection's first line.
 pub fn parse_login(line: [u8]) -> Str {
@@ -32,12 +35,17 @@ pub fn parse(line: [u8]) -> Request {
   (command, argument) = text.cut(' ')
   match command {
     "SUBMIT" => :submit(parse_submission(argument else fail Rejection.bad))
-    "NEXT" => if argument is none { :next } else { fail Rejection.bad }
+    "NEXT" => :next(parse_timeout(argument))
     "RESOLVE" => :finish(parse_case(argument), :resolved)
     "ESCALATE" => :finish(parse_case(argument), :escalated)
     "HANDBACK" => :finish(parse_case(argument), :handed_back)
     else => fail Rejection.unknown
   }
+}
+
+fn parse_timeout(argument: Str?) -> Duration {
+  seconds = argument else return forever
+  Duration.from_seconds(seconds.parse_digits(10) else fail Rejection.bad)
 }
 
 fn parse_case(argument: Str?) -> CaseId {

@@ -37,6 +37,11 @@ pub fn send(connection: Str, line: Str) -> Text {
   write_bytes(connection, "{line}\n", 2s).bytes().utf8_lossy().trim_end()
 }
 
+// Returns what has arrived, or does in the next moment.
+pub fn receive(connection: Str) -> Text {
+  write_bytes(connection, "", 50ms).bytes().utf8_lossy().trim_end()
+}
+
 // Opens a connection for each member, which has their name.
 pub fn sign_in(names: [Str]) {
   for name in names { expect send(name, "LOGIN {token_of(name)}") == "OK" }
@@ -71,4 +76,5 @@ pub fn case_in(reply: Str) -> Int? fails json.Error {
   json.parse(reply.strip_prefix("OK ") else panic("the reply is {reply}")).at("case").int()
 }
 
-pub fn next_case(examiner: Str) -> Int? { case_in(send(examiner, "NEXT")) }
+// Asks for a return, without waiting for one.
+pub fn next_case(examiner: Str) -> Int? { case_in(send(examiner, "NEXT 0")) }

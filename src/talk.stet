@@ -38,11 +38,12 @@ fn answer_requests(edit connection: listener.Connection, session: Session) {
   loop {
     connection.mark_idle()  // A shutdown doesn't wait for a connection that is between requests.
     line = connection.read_line(max_line_size)
-    reply = session.run(protocol.parse(line)) catch e {
+    reply = session.run(edit connection, protocol.parse(line)) catch e {
       match e {
         // The client may be speaking another protocol, so its later lines mustn't run as commands.
         Rejection(:unknown) => return connection.send("ERR unknown\n")
         Rejection(reason) => "ERR {reason.name}"
+        listener.EndReason(reason) => fail reason
         error.Error(failure) => {
           logging.error("can't save a change", [("cause", "{failure}")])
           connection.send("ERR down\n")
