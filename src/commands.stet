@@ -13,6 +13,7 @@ import ./protocol { Request }
 import ./rejection { Rejection }
 import ./staff { Member, Rights }
 import ./tax_return { TaxReturn }
+import ./backlog
 import ./clearance { Clearance }
 
 // However a connection ends, its Session is dropped, which puts back the return that it held.
@@ -52,6 +53,7 @@ pub fn Session.run(self, edit connection: listener.Connection, request: Request)
     :submit(tax_return) => @submit(tax_return)
     :next(timeout) => @next(edit connection, timeout)
     :finish(case, outcome) => @finish(case, outcome)
+    :backlog => "OK {backlog.describe(database.state())}"
   }
 }
 
@@ -59,6 +61,7 @@ fn is_allowed(rights: Rights, request: Request) -> Bool {
   match request {
     :submit(_) => rights.submits
     :next(_) | :finish(_, _) => rights.is_examiner()
+    :backlog => rights.supervises
   }
 }
 

@@ -53,6 +53,10 @@ pub const database = saved_state.Database<Desk>.new()
 
 pub fn Desk.new() -> Desk { Desk {} }
 
+fn Desk.unresolved_filing(self, case: CaseId) -> Filing {
+  @backlog.get(case) else panic("a case that's queued or held is in the backlog")
+}
+
 // ## Receiving
 
 // Gives the return a case number, and adds it to the backlog if it fails validation.
@@ -123,7 +127,7 @@ pub fn Desk.check_seat_is_free(self, seat: SeatId) {
 pub fn Desk.hand_out(edit self, seat: SeatId, cleared: Clearance) -> (CaseId, Filing)? {
   @check_seat_is_free(seat)
   case = try @oldest_for(cleared)
-  filing = @backlog.get(case) else panic("the case was found in the backlog")
+  filing = @unresolved_filing(case)
   @holds.insert(seat, Hold { case, filers: filing.filers })
   (case, filing)
 }
@@ -143,7 +147,7 @@ pub fn Desk.finish(edit self, seat: SeatId, case: CaseId, outcome: Outcome) {
   match outcome {
     :resolved => @backlog.remove(case)
     :escalated => {
-      var filing = @backlog.get(case) else panic("a held case is in the backlog")
+      var filing = @unresolved_filing(case)
       if filing.needs.is_senior { fail Rejection.escalated }
       filing.needs.is_senior = true
       @backlog.put(case, filing)
@@ -152,4 +156,15 @@ pub fn Desk.finish(edit self, seat: SeatId, case: CaseId, outcome: Outcome) {
   }
 
   @holds.remove(seat)
+}
+
+// ## Counting
+
+pub fn Desk.count_unresolved(self, needs: Clearance) -> Int {
+  @backlog.count_by(it => it.queue, needs)
+}
+
+// Returns what each held return needs.
+pub fn Desk.held_needs(self) -> List<Clearance> {
+  @holds.all().values().map(hold => @unresolved_filing(hold.case).needs)
 }

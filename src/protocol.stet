@@ -24,6 +24,7 @@ pub type Request =
   | submit(TaxReturn)
   | next(timeout: Duration)
   | finish(case: CaseId, outcome: Outcome)
+  | backlog
 
 // Returns the token in a connection's first line.
 pub fn parse_login(line: [u8]) -> Str {
@@ -39,6 +40,7 @@ pub fn parse(line: [u8]) -> Request {
     "RESOLVE" => :finish(parse_case(argument), :resolved)
     "ESCALATE" => :finish(parse_case(argument), :escalated)
     "HANDBACK" => :finish(parse_case(argument), :handed_back)
+    "BACKLOG" => if argument is none { :backlog } else { fail Rejection.bad }
     else => fail Rejection.unknown
   }
 }

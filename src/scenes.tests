@@ -14,7 +14,7 @@ const staff_file = `
     "bo": {"examines": ["bad_number", "mismatched_totals", "missing_schedule"]},
     "cy": {"examines": ["mismatched_totals"]},
     "dee": {"examines": ["mismatched_totals"], "senior": true},
-    "sue": {}
+    "sue": {"supervises": true}
   }
   `
 

@@ -9,7 +9,12 @@ import ./reasons { Reason, Reasons }
 import ./rejection { Rejection }
 
 // An entry in the staff file. Whatever it leaves out is forbidden.
-pub data Rights is Json { submits: Bool = false, examines: List<Reason> = [], senior: Bool = false }
+pub data Rights is Json {
+  submits: Bool = false,
+  examines: List<Reason> = [],
+  senior: Bool = false,
+  supervises: Bool = false,
+}
 
 pub fn Rights.is_examiner(self) -> Bool { not @examines.is_empty() }
 
