@@ -1,0 +1,137 @@
+// Examiners who work at the same time, and failures in the middle of their work. Each test runs
+// the real main many times.
+import sim
+import tasks
+import server/scenarios { close, power_loss, set_disk_fault, start, wait, write_bytes }
+import ./scenes { case_in, next_case, receive, reconnect, send, sign_in, submission, submit }
+import ./scenes { taxpayers, with_server }
+
+// For each case in turn, its taxpayer and the case that it amends.
+const cases: List<(Int, Int?)> = [(0, none), (0, none), (1, none), (1, 3), (0, 1)]
+
+// What the workstations believe. A case is on a screen from the reply that hands it out until the
+// examiner acts on it.
+shared port Screens = Workstations { show, clear, are_safe, resolved_cases }
+
+type Workstations { shown: List<Int> = [], resolved: List<Int> = [] }
+
+fn Workstations.show(edit self, case: Int) { @shown.push(case) }
+
+fn Workstations.clear(edit self, case: Int, is_resolved: Bool) {
+  @shown.retain(other => other != case)
+  if is_resolved { @resolved.push(case) }
+}
+
+fn Workstations.resolved_cases(self) -> List<Int> { @resolved.sorted() }
+
+fn Workstations.are_safe(self) -> Bool {
+  @shown.all(case => {
+    (taxpayer, original) = cases[case - 1]
+    @shown.count(other => cases[other - 1].0 == taxpayer) == 1
+      and (original is not some(amended) or @resolved.has(amended))
+  })
+}
+
+fn submit_cases() {
+  for at, (taxpayer, original) in cases {
+    amends: Text? = original.map(case => "case {case}")
+    submit("case {at + 1}", taxpayers[taxpayer], [:mismatched_totals], amends)
+  }
+}
+
+// Works until no return comes for a while. The first one is given up in one way or another.
+fn work(examiner: Str) {
+  var is_first = true
+  while case_in(send(examiner, "NEXT 1")) is some(case) {
+    Screens.show(case)
+    wait(100ms * Sim.below(3))
+    Screens.clear(case, is_resolved: not is_first)
+    match if is_first { sim.one_of(["HANDBACK", "ESCALATE", "disconnect"]) } else { "RESOLVE" } {
+      "disconnect" => reconnect([examiner])
+      "ESCALATE" if examiner == "dee" => expect send(examiner, "HANDBACK {case}") == "OK"
+      command => expect send(examiner, "{command} {case}") == "OK"
+    }
+
+    is_first = false
+  }
+}
+
+test "no taxpayer is ever on two screens, and no amendment is on one before its time"
+    with scenarios, Screens = Workstations {} {
+  set_time_limit(120s)
+  with_server(() => {
+    sign_in(["office", "ann", "bo", "dee"])
+    always(
+      () => Screens.are_safe(),
+      () => {
+        simulate(only: [], () => {
+          _ = tasks.all(submit_cases, () => tasks.map(["ann", "bo", "dee"], name => work(name)))
+        })
+
+        // The senior examiner may have stopped before the last escalation.
+        while next_case("dee") is some(case) {
+          Screens.show(case)
+          Screens.clear(case, is_resolved: true)
+          expect send("dee", "RESOLVE {case}") == "OK"
+        }
+      },
+    )
+
+    expect Screens.resolved_cases() == [1, 2, 3, 4, 5]
+  })
+}
+
+test "an amendment isn't handed out while its original's resolution is still being saved"
+    with scenarios {
+  with_server(() => {
+    sign_in(["office", "ann", "bo"])
+    submit("a", taxpayers[0], [:mismatched_totals])
+    submit("a2", taxpayers[0], [:mismatched_totals], amends: "a")
+    submit("b", taxpayers[1], [:mismatched_totals])
+    expect next_case("ann") == 1
+
+    // Case 3 is free, so Bo asks the desk at once, and his change follows Ann's.
+    set_disk_fault(:slow(10s))
+    expect send("ann", "RESOLVE 1") == ""
+    expect send("bo", "NEXT") == ""
+    wait(10s)
+    expect receive("ann") == "OK"
+    expect case_in(receive("bo")) == 2
+  })
+}
+
+test "whatever fails, a return that was confirmed is kept, and a retry doesn't add it twice"
+    with scenarios {
+  with_server(() => {
+    sign_in(["office"])
+    line = submission("a", taxpayers[0], [:mismatched_totals])
+    confirmation = `OK {"case":1,"reasons":["mismatched_totals"]}`
+    reply = simulate(() => send("office", line))
+
+    reconnect(["office"])
+    retry = send("office", line)
+    expect retry == "ERR duplicate" or (retry == confirmation and reply != confirmation)
+    sign_in(["ann"])
+    expect next_case("ann") == 1
+    expect send("ann", "RESOLVE 1\nNEXT 0") == "OK\nNONE"
+  })
+}
+
+test "whatever fails, an amendment is handed out only once its original is resolved for good"
+    with scenarios {
+  with_server(() => {
+    sign_in(["office", "ann", "bo"])
+    submit("a", taxpayers[0], [:mismatched_totals])
+    submit("a2", taxpayers[0], [:mismatched_totals], amends: "a")
+    expect next_case("ann") == 1
+    (resolution, handout) =
+      simulate(() => tasks.all(() => send("ann", "RESOLVE 1"), () => send("bo", "NEXT 1")))
+
+    power_loss()
+    start([])
+    reconnect(["ann"])
+    oldest = next_case("ann")
+    was_promised = resolution == "OK" or handout.starts_with(`OK {"case":2,`)
+    expect oldest == 2 or (oldest == 1 and not was_promised)
+  })
+}
