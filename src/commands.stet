@@ -26,18 +26,21 @@ pub fn Session.new(member: Member) -> Session { Session { seat: Lobby.new_seat()
 fn leave(seat: SeatId, member: Member) {
   if not member.rights.is_examiner() { return }
   loop {
-    released = change(desk => desk.release(seat)) catch _ {
+    released = database.change(rules.no_caller(), (desk, _) => desk.release(seat)) catch _ {
       if tasks.sleep(1s) is :woke { continue } else { return }
     }
 
     if released is some(case) { log_event("returned on disconnect", case, member) }
+
+    // Even with nothing to release, the session may have been stopped before its last refresh.
+    if not listener.is_stopping() { lobby.refresh() }
     return
   }
 }
 
-fn change<T: Copy + Owned>(apply: pure fn(edit Desk) -> T fails Rejection uses nothing) -> T {
+fn change_holds<T: Copy + Owned>(apply: pure fn(edit Desk) -> T fails Rejection uses nothing) -> T {
   outcome = database.change(rules.no_caller(), (desk, _) => apply(edit desk))
-  lobby.announce_change()
+  lobby.refresh()
   outcome
 }
 
@@ -66,7 +69,8 @@ fn is_allowed(rights: Rights, request: Request) -> Bool {
 }
 
 fn Session.submit(self, tax_return: TaxReturn) -> Text {
-  (case, filing) = change(desk => desk.receive(tax_return))
+  (case, filing) = database.change(rules.no_caller(), (desk, _) => desk.receive(tax_return))
+  lobby.notice_arrivals()
   log_event(if filing.is_flagged() { "flagged" } else { "passed validation" }, case, @member)
   "OK {json.object().put("case", Int(case)).put("reasons", filing.needs.reasons.list()).finish()}"
 }
@@ -88,7 +92,7 @@ fn Session.next(self, edit connection: listener.Connection, timeout: Duration) -
 type Turn = handed(CaseId, Filing) | failed(error.Error)
 
 fn take_turn(seat: SeatId, cleared: Clearance) -> Turn? {
-  handed = change(desk => desk.hand_out(seat, cleared)) catch e {
+  handed = change_holds(desk => desk.hand_out(seat, cleared)) catch e {
     match e {
       error.Error(failure) => return :failed(failure)
       Rejection(_) => panic("the seat was free when it began to wait")
@@ -100,7 +104,7 @@ fn take_turn(seat: SeatId, cleared: Clearance) -> Turn? {
 }
 
 fn Session.finish(self, case: CaseId, outcome: Outcome) -> Text {
-  change(desk => desk.finish(@seat, case, outcome))
+  change_holds(desk => desk.finish(@seat, case, outcome))
   event: LogLine = match outcome {
     :resolved => "resolved"
     :escalated => "escalated"

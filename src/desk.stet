@@ -65,7 +65,7 @@ pub fn Desk.receive(edit self, tax_return: TaxReturn) -> (CaseId, Filing) {
   if @receipts.has(reference) { fail Rejection.duplicate }
   original = @original_of(tax_return)
 
-  case = CaseId(@receipts.size() + 1)
+  case = CaseId(@case_count() + 1)
   stated = @taxpayers.enroll(tax_return.number)
   filing = Filing {
     reference,
@@ -111,6 +111,11 @@ fn Desk.oldest_in_queue(self, needs: Clearance) -> CaseId? {
 }
 
 pub fn Desk.has_eligible(self, needs: Clearance) -> Bool { @oldest_in_queue(needs) is not none }
+
+pub fn Desk.needs_if_eligible(self, case: CaseId) -> Clearance? {
+  filing = try @backlog.get(case)
+  if @is_eligible(filing) { filing.needs } else { none }
+}
 
 fn Desk.oldest_for(self, cleared: Clearance) -> CaseId? {
   every_clearance
@@ -159,6 +164,8 @@ pub fn Desk.finish(edit self, seat: SeatId, case: CaseId, outcome: Outcome) {
 }
 
 // ## Counting
+
+pub fn Desk.case_count(self) -> Size { @receipts.size() }
 
 pub fn Desk.count_unresolved(self, needs: Clearance) -> Int {
   @backlog.count_by(it => it.queue, needs)

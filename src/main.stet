@@ -20,6 +20,7 @@ data Options is cli.Cli {
 }
 
 fn run_listener(address: net.Address, staff: Staff) {
+  lobby.refresh()
   has_listened = listener.serve(
     address.host,
     address.port,

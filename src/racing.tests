@@ -135,3 +135,16 @@ test "whatever fails, an amendment is handed out only once its original is resol
     expect oldest == 2 or (oldest == 1 and not was_promised)
   })
 }
+
+test "a return is handed out even if its connection was stopped while it was being saved"
+    with scenarios {
+  with_server(() => {
+    sign_in(["office", "ann"])
+    line = submission("a", taxpayers[0], [:mismatched_totals])
+    _ = simulate(replay: "task_panic(Disk.sync_yielding, 1)", () => send("office", line))
+
+    reconnect(["office"])
+    expect send("office", line) == "ERR duplicate"
+    expect next_case("ann") == 1
+  })
+}
