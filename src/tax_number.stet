@@ -13,7 +13,11 @@ pub fn TaxNumber.new(written: Str) -> TaxNumber {
   TaxNumber { characters: Hidden(written.replace("-", "").replace(" ", "")) }
 }
 
-pub fn TaxNumber.passes_check(self) -> Bool { has_check_digit(reveal @characters.bytes) }
+pub fn TaxNumber.passes_check(self) -> Bool {
+  claim result == @is_valid()
+
+  has_check_digit(reveal @characters.bytes)
+}
 
 // This is the only way to read a number. package.stet says which module may call it.
 pub fn TaxNumber.disclose(self) -> Text { reveal @characters }
@@ -21,6 +25,8 @@ pub fn TaxNumber.disclose(self) -> Text { reveal @characters }
 // The Luhn check: every second digit is doubled, and the digits of the results add up to a
 // multiple of ten.
 fn has_check_digit(characters: [u8]) -> Bool {
+  claim result == is_valid_number(characters)
+
   if characters.size != digit_count { return false }
 
   var sum = 0
@@ -32,6 +38,29 @@ fn has_check_digit(characters: [u8]) -> Bool {
   }
 
   sum % 10 == 0
+}
+
+// ## What a valid number is
+
+pub spec fn TaxNumber.is_valid(self) -> Bool { is_valid_number(@disclose().bytes) }
+
+// The last of nine digits is what the others' sum needs to reach a multiple of ten.
+spec fn is_valid_number(n: [u8]) -> Bool {
+  if n.size != 9 or not (every c in n { '0' <= c <= '9' }) { return false }
+  others = plain(n[0]) + doubled(n[1]) + plain(n[2]) + doubled(n[3])
+    + plain(n[4]) + doubled(n[5]) + plain(n[6]) + doubled(n[7])
+  plain(n[8]) == (10 - others % 10) % 10
+}
+
+spec fn plain(c: u8) -> Int { Int(c) - '0' }
+
+spec fn doubled(c: u8) -> Int { 2 * plain(c) / 10 + 2 * plain(c) % 10 }
+
+// A slip of one character never turns a valid number into another taxpayer's.
+pub proof fn one_typo_is_caught(right: [u8], typed: [u8], at: Size) {
+  require is_valid_number(right), typed.size == 9, at < 9, typed[at] != right[at]
+  require every i in 0..9 { i == at or typed[i] == right[i] }
+  claim not is_valid_number(typed)
 }
 
 // ## The register

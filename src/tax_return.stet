@@ -14,6 +14,10 @@ pub data TaxReturn {
 }
 
 pub fn TaxReturn.validate(self) -> Reasons {
+  claim result.bad_number == not @number.is_valid()
+  claim result.mismatched_totals == (@lines.sum() != @total)
+  claim result.missing_schedule == any schedule in @required { not @attached.has(schedule) }
+
   attached = Set.of(@attached)
   Reasons {
     bad_number: not @number.passes_check(),
