@@ -8,3 +8,6 @@ limits src/main.stet
 
   // An identification number is shown only to the examiner who is handed its return.
   only src/handout, src/tax_number may use src/tax_number.TaxNumber.disclose
+
+  // The desk's rules are proved for every change, with no exceptions.
+  nobody may use saved_state.Tx.skip_proof

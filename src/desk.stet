@@ -1,4 +1,6 @@
 // The desk's stored state, and the only functions that change it. Nothing here waits.
+part desk_rules
+
 import server/saved_state
 import server/store
 import ./clearance { Clearance, every_clearance }
@@ -46,7 +48,19 @@ pub type Desk {
 pub Desk is store.Tables
 
 pub Desk is saved_state.Stored {
-  fn rules(_before: Desk, _after: Desk, edit _tx: saved_state.Tx) {}
+  fn rules(before: Desk, after: Desk, edit tx: saved_state.Tx) {
+    is_kept = after.backlog.all_changes(before.backlog, (case, was, now) => {
+      was is none or now is not none or before.holds.all().values().any(hold => hold.case == case)
+    })
+
+    kept = tx.keeps_rule("only a held return leaves the backlog", is_kept)
+    proved require kept
+
+    // No taxpayer is held twice, and no amendment is held while its original is unresolved.
+    if not tx.skips_proof {
+      proved require if before.is_valid() { after.is_valid() }
+    }
+  }
 }
 
 pub const database = saved_state.Database<Desk>.new()
@@ -61,6 +75,26 @@ fn Desk.unresolved_filing(self, case: CaseId) -> Filing {
 
 // Gives the return a case number, and adds it to the backlog if it fails validation.
 pub fn Desk.receive(edit self, tax_return: TaxReturn) -> (CaseId, Filing) {
+  // Only a repeat, or an amendment of an unknown return, is refused.
+  spec is_repeat = old @receipts.row(tax_return.reference) is not none
+  spec lacks_original = tax_return.amends is some(amended) and old @receipts.row(amended) is none
+  claim fails == (is_repeat or lacks_original)
+
+  // A bad number is always flagged, and a good one is never flagged for that reason.
+  claim if succeeds {
+    result.1.needs.reasons.bad_number == not tax_return.number.is_valid()
+  }
+
+  // A flagged return joins the backlog, and a later amendment of it will wait for it.
+  claim if succeeds and has_a_reason(result.1.needs) {
+    @backlog.row(result.0) == result.1
+      and @receipts.row(tax_return.reference)?.amendments_wait_for == result.0
+  }
+
+  claim if succeeds and tax_return.amends is some(amended) {
+    result.1.waits_for == old @receipts.row(amended)?.amendments_wait_for
+  }
+
   reference = tax_return.reference
   if @receipts.has(reference) { fail Rejection.duplicate }
   original = @original_of(tax_return)
@@ -93,16 +127,27 @@ fn Desk.original_of(self, tax_return: TaxReturn) -> Receipt? {
 // ## Handing out
 
 fn Desk.is_held(self, taxpayer: TaxpayerId) -> Bool {
+  claim result == any seat: SeatId {
+    @holds.row(seat) is some(hold) and includes(hold.filers, taxpayer)
+  }
+
   @holds.count_by(it => it.taxpayer, taxpayer) > 0
 }
 
 // A return that's held isn't eligible, since its own taxpayer is held.
 fn Desk.is_eligible(self, filing: Filing) -> Bool {
+  claim result == @is_free(filing)
+
   if filing.waits_for is some(original) and @backlog.has(original) { return false }
   not @is_held(filing.filers.stated) and not @is_held(filing.filers.first)
 }
 
 fn Desk.oldest_in_queue(self, needs: Clearance) -> CaseId? {
+  claim if result is some(oldest) { @is_queued(oldest, needs) }
+  claim every case: CaseId {
+    if @is_queued(case, needs) { result is some(oldest) and oldest <= case }
+  }
+
   for row in @backlog.all_with_key(it => it.queue, needs) {
     if @is_eligible(row.value()) { return row.key() }
   }
@@ -118,10 +163,29 @@ pub fn Desk.needs_if_eligible(self, case: CaseId) -> Clearance? {
 }
 
 fn Desk.oldest_for(self, cleared: Clearance) -> CaseId? {
-  every_clearance
-    .filter(needs => cleared.covers(needs))
-    .filter_map(needs => @oldest_in_queue(needs))
-    .min()
+  claim if result is some(oldest) { @may_work(oldest, cleared) }
+  claim every case: CaseId {
+    if @may_work(case, cleared) { result is some(oldest) and oldest <= case }
+  }
+
+  var oldest: CaseId? = none
+  for done, needs in every_clearance {
+    invariant if oldest is some(found) { @may_work(found, cleared) }
+    invariant every case: CaseId {
+      if @may_work(case, cleared)
+          and @backlog.row(case) is some(filing)
+          and every_clearance[..done].has(filing.needs) {
+        oldest is some(found) and found <= case
+      }
+    }
+
+    if not cleared.covers(needs) { continue }
+    candidate = @oldest_in_queue(needs) else continue
+    oldest = min(candidate, oldest else candidate)
+  }
+
+  prove every needs: Clearance { every_clearance.has(needs) } by { clearance.is_listed(needs) }
+  oldest
 }
 
 pub fn Desk.check_seat_is_free(self, seat: SeatId) {
@@ -130,6 +194,20 @@ pub fn Desk.check_seat_is_free(self, seat: SeatId) {
 
 // Gives the seat the oldest eligible return that it's cleared for, if there is one.
 pub fn Desk.hand_out(edit self, seat: SeatId, cleared: Clearance) -> (CaseId, Filing)? {
+  claim fails == (old @holds.row(seat) is not none)
+  claim if succeeds and result is some((case, filing)) {
+    (old self).may_work(case, cleared)
+      and @backlog.row(case) == filing
+      and @holds.row(seat) == Hold { case, filers: filing.filers }
+  }
+
+  // No older return could have been handed out, and nobody is turned away while one could.
+  claim if succeeds {
+    every other: CaseId {
+      if (old self).may_work(other, cleared) { result is some((case, _)) and case <= other }
+    }
+  }
+
   @check_seat_is_free(seat)
   case = try @oldest_for(cleared)
   filing = @unresolved_filing(case)
@@ -148,6 +226,15 @@ pub fn Desk.release(edit self, seat: SeatId) -> CaseId? {
 
 // Only a resolved return leaves the backlog. Any other keeps its place.
 pub fn Desk.finish(edit self, seat: SeatId, case: CaseId, outcome: Outcome) {
+  claim if succeeds {
+    old @holds.row(seat)?.case == case and @holds.row(seat) is none
+  }
+
+  claim every other: CaseId {
+    is_resolved = succeeds and other == case and outcome is :resolved
+    (@backlog.row(other) is none) == (is_resolved or old @backlog.row(other) is none)
+  }
+
   if @holds.get(seat)?.case != case { fail Rejection.not_held }
   match outcome {
     :resolved => @backlog.remove(case)

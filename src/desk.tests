@@ -128,3 +128,20 @@ test "the desk hands out what the model does, and loses no return" {
     }
   })
 }
+
+test "the store refuses to drop a return that nobody holds" {
+  var before = Desk()
+  (case, _) = before.receive(TaxReturn {
+    reference: "a",
+    number: TaxNumber(""),
+    total: 0,
+    lines: [],
+    required: [],
+    attached: [],
+  })
+
+  var after = copy before, tx = saved_state.fake_tx("", Moment.epoch())
+  after.backlog.remove(case)
+  saved_state.run_rules(before, after, edit tx)
+  expect tx.broken_rule is not none
+}

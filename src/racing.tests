@@ -100,6 +100,24 @@ test "an amendment isn't handed out while its original's resolution is still bei
   })
 }
 
+test "a hold outlasts the store's recovery from a disk failure" with scenarios {
+  with_server(() => {
+    sign_in(["office", "ann", "bo"])
+    submit("2025", taxpayers[0], [:mismatched_totals])
+    expect next_case("ann") == 1
+
+    set_disk_fault(each(:full, :error))
+    expect send("office", submission("lost", taxpayers[1], [])) == "ERR down"
+    set_disk_fault(:ok)
+    wait(1m)
+
+    reconnect(["office"])
+    submit("2026", taxpayers[0], [:mismatched_totals])
+    expect next_case("bo") is none
+    expect send("ann", "RESOLVE 1") == "OK"
+  })
+}
+
 test "whatever fails, a return that was confirmed is kept, and a retry doesn't add it twice"
     with scenarios {
   with_server(() => {

@@ -47,8 +47,14 @@ pub spec fn TaxNumber.is_valid(self) -> Bool { is_valid_number(@disclose().bytes
 // The last of nine digits is what the others' sum needs to reach a multiple of ten.
 spec fn is_valid_number(n: [u8]) -> Bool {
   if n.size != 9 or not (every c in n { '0' <= c <= '9' }) { return false }
-  others = plain(n[0]) + doubled(n[1]) + plain(n[2]) + doubled(n[3])
-    + plain(n[4]) + doubled(n[5]) + plain(n[6]) + doubled(n[7])
+  others = plain(n[0])
+    + doubled(n[1])
+    + plain(n[2])
+    + doubled(n[3])
+    + plain(n[4])
+    + doubled(n[5])
+    + plain(n[6])
+    + doubled(n[7])
   plain(n[8]) == (10 - others % 10) % 10
 }
 

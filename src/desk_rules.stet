@@ -1,0 +1,79 @@
+// The terms of the desk's claims, and the rules that every change to it is proved to keep.
+part of desk
+
+spec fn includes(filers: Filers, taxpayer: TaxpayerId) -> Bool {
+  filers.stated == taxpayer or filers.first == taxpayer
+}
+
+spec fn share_a_taxpayer(a: Filers, b: Filers) -> Bool {
+  includes(a, b.stated) or includes(a, b.first)
+}
+
+spec fn has_a_reason(needs: Clearance) -> Bool {
+  needs.reasons.bad_number or needs.reasons.mismatched_totals or needs.reasons.missing_schedule
+}
+
+spec fn is_cleared_for(cleared: Clearance, needs: Clearance) -> Bool {
+  (cleared.is_senior or not needs.is_senior)
+    and (cleared.reasons.bad_number or not needs.reasons.bad_number)
+    and (cleared.reasons.mismatched_totals or not needs.reasons.mismatched_totals)
+    and (cleared.reasons.missing_schedule or not needs.reasons.missing_schedule)
+}
+
+spec fn Desk.awaits_original(self, filing: Filing) -> Bool {
+  filing.waits_for is some(original) and @backlog.row(original) is not none
+}
+
+spec fn Desk.is_free(self, filing: Filing) -> Bool {
+  not @awaits_original(filing) and every seat: SeatId {
+    if @holds.row(seat) is some(hold) { not share_a_taxpayer(hold.filers, filing.filers) }
+  }
+}
+
+spec fn Desk.is_queued(self, case: CaseId, needs: Clearance) -> Bool {
+  @backlog.row(case) is some(filing) and filing.needs == needs and @is_free(filing)
+}
+
+spec fn Desk.may_work(self, case: CaseId, cleared: Clearance) -> Bool {
+  @backlog.row(case) is some(filing) and is_cleared_for(cleared, filing.needs) and @is_free(filing)
+}
+
+// ## What every change keeps true
+
+spec fn Desk.is_valid(self) -> Bool {
+  @no_taxpayer_is_held_twice() and @holds_are_for_workable_returns() and @knows_only_past_cases()
+}
+
+spec fn Desk.no_taxpayer_is_held_twice(self) -> Bool {
+  every seat: SeatId, other: SeatId {
+    if seat != other and @holds.row(seat) is some(a) and @holds.row(other) is some(b) {
+      not share_a_taxpayer(a.filers, b.filers)
+    }
+  }
+}
+
+spec fn Desk.holds_are_for_workable_returns(self) -> Bool {
+  every seat: SeatId {
+    if @holds.row(seat) is some(hold) {
+      @backlog.row(hold.case) is some(filing)
+        and filing.filers == hold.filers
+        and not @awaits_original(filing)
+    }
+  }
+}
+
+// So a resolved original's case number is never given to a new return.
+spec fn Desk.knows_only_past_cases(self) -> Bool {
+  (every case: CaseId {
+    if @backlog.row(case) is some(filing) { @is_past(case) and @is_past(filing.waits_for) }
+  })
+    and every reference: Reference {
+      if @receipts.row(reference) is some(receipt) { @is_past(receipt.amendments_wait_for) }
+    }
+}
+
+spec fn Desk.is_past(self, case: CaseId?) -> Bool {
+  if case is some(id) { Int(id) <= @receipts.size() } else { true }
+}
+
+pub proof fn new_desk_is_valid() { claim Desk {}.is_valid() }
