@@ -5,6 +5,8 @@ import logging
 import tasks
 import server/listener
 import server/rules
+import ./backlog
+import ./clearance { Clearance }
 import ./desk { database, Desk, SeatId }
 import ./filing { CaseId, Filing, Outcome }
 import ./handout
@@ -13,8 +15,6 @@ import ./protocol { Request }
 import ./rejection { Rejection }
 import ./staff { Member, Rights }
 import ./tax_return { TaxReturn }
-import ./backlog
-import ./clearance { Clearance }
 
 // However a connection ends, its Session is dropped, which puts back the return that it held.
 pub unique type Session { seat: SeatId, member: Member } cleanup leave(seat, member)
@@ -39,7 +39,11 @@ fn leave(seat: SeatId, member: Member) {
 }
 
 fn change_holds<T: Copy + Owned>(apply: pure fn(edit Desk) -> T fails Rejection uses nothing) -> T {
-  outcome = database.change(rules.no_caller(), (desk, _) => apply(edit desk))
+  outcome = database.change(rules.no_caller(), (desk, tx) => {
+    tx.allow_when_full()  // A desk that has no room for new returns still has to be worked.
+    apply(edit desk)
+  })
+
   lobby.refresh()
   outcome
 }
