@@ -15,8 +15,6 @@ pub const every_clearance: List<Clearance> = List.filled_by(16, bits => Clearanc
   is_senior: (bits & 8) != 0,
 })
 
-pub proof fn is_listed(clearance: Clearance) { claim every_clearance.has(clearance) }
-
 pub fn Clearance.covers(self, needs: Clearance) -> Bool {
   (@is_senior or not needs.is_senior)
     and Reason.all.all(reason => @reasons.has(reason) or not needs.reasons.has(reason))

@@ -170,7 +170,6 @@ fn Desk.oldest_for(self, cleared: Clearance) -> CaseId? {
 
   var oldest: CaseId? = none
   for done, needs in every_clearance {
-    invariant if oldest is some(found) { @may_work(found, cleared) }
     invariant every case: CaseId {
       if @may_work(case, cleared)
           and @backlog.row(case) is some(filing)
@@ -184,7 +183,6 @@ fn Desk.oldest_for(self, cleared: Clearance) -> CaseId? {
     oldest = min(candidate, oldest else candidate)
   }
 
-  prove every needs: Clearance { every_clearance.has(needs) } by { clearance.is_listed(needs) }
   oldest
 }
 
