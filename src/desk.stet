@@ -56,6 +56,16 @@ pub Desk is saved_state.Stored {
     kept = tx.keeps_rule("only a held return leaves the backlog", is_kept)
     proved require kept
 
+    links_are_fixed = after.receipts.all_old_rows(before.receipts, _ => false)
+      and after.backlog.all_changes(before.backlog, (_, was, now) => {
+        was is none
+          or now is none
+          or (was?.waits_for == now?.waits_for and was?.filers == now?.filers)
+      })
+
+    kept_links = tx.keeps_rule("a return keeps its taxpayer and its original", links_are_fixed)
+    proved require kept_links
+
     // No taxpayer is held twice, and no amendment is held while its original is unresolved.
     if not tx.skips_proof {
       proved require if before.is_valid() { after.is_valid() }
@@ -83,6 +93,10 @@ pub fn Desk.receive(edit self, tax_return: TaxReturn) -> (CaseId, Filing) {
   // A bad number is always flagged, and a good one is never flagged for that reason.
   claim if succeeds {
     result.1.needs.reasons.bad_number == not tax_return.number.is_valid()
+  }
+
+  claim if succeeds {
+    result.1.needs == Clearance { reasons: tax_return.validate() }
   }
 
   // A flagged return joins the backlog, and a later amendment of it will wait for it.

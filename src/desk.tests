@@ -129,7 +129,8 @@ test "the desk hands out what the model does, and loses no return" {
   })
 }
 
-test "the store refuses to drop a return that nobody holds" {
+// Returns whether the store would save this edit of a desk that has one return, which isn't held.
+fn is_allowed(make_edit: fn(edit Desk, CaseId)) -> Bool {
   var before = Desk()
   (case, _) = before.receive(TaxReturn {
     reference: "a",
@@ -141,7 +142,21 @@ test "the store refuses to drop a return that nobody holds" {
   })
 
   var after = copy before, tx = saved_state.fake_tx("", Moment.epoch())
-  after.backlog.remove(case)
+  make_edit(edit after, case)
   saved_state.run_rules(before, after, edit tx)
-  expect tx.broken_rule is not none
+  tx.broken_rule is none
+}
+
+test "the store refuses to drop a return that nobody holds" {
+  expect not is_allowed((desk, case) => desk.backlog.remove(case))
+}
+
+test "the store refuses to change a return's taxpayer or its original" {
+  expect is_allowed((desk, case) => _ = desk.backlog.update(case, it => it.needs.is_senior = true))
+  expect not is_allowed((desk, case) => _ = desk.backlog.update(case, it => it.waits_for = case))
+  expect not is_allowed((desk, case) => {
+    _ = desk.backlog.update(case, it => it.filers.first = TaxpayerId(2))
+  })
+
+  expect not is_allowed((desk, _) => desk.receipts.remove("a"))
 }
