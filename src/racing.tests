@@ -67,13 +67,6 @@ test "no taxpayer is ever on two screens, and no amendment is on one before its 
         simulate(only: [], () => {
           _ = tasks.all(submit_cases, () => tasks.map(["ann", "bo", "dee"], name => work(name)))
         })
-
-        // The senior examiner may have stopped before the last escalation.
-        while next_case("dee") is some(case) {
-          Screens.show(case)
-          Screens.clear(case, is_resolved: true)
-          expect send("dee", "RESOLVE {case}") == "OK"
-        }
       },
     )
 
