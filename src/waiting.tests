@@ -86,3 +86,19 @@ test "a waiting examiner isn't handed a return that couldn't be saved" {
     expect receive("ann") == ""
   })
 }
+
+test "a return that's left overnight goes to an examiner who has waited all that time" {
+  with_server(() => {
+    sign_in(["office", "ann", "bo"])
+    submit("a", taxpayers[0], [:mismatched_totals])
+    expect next_case("ann") == 1
+    start_waiting(["bo"])
+    wait(1h, jumps: 2)
+    expect send("ann", "NEXT") == "ERR holding"
+
+    wait(12h - 1m, jumps: 5)
+    expect receive("bo") == ""
+    wait(5m, jumps: 5)
+    expect case_in(receive("bo")) == 1
+  })
+}
