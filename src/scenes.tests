@@ -14,6 +14,7 @@ const staff_file = `
     "bo": {"examines": ["bad_number", "mismatched_totals", "missing_schedule"]},
     "cy": {"examines": ["mismatched_totals"]},
     "dee": {"examines": ["mismatched_totals"], "senior": true},
+    "eli": {"examines": ["missing_schedule"]},
     "sue": {"supervises": true}
   }
   `
@@ -21,8 +22,8 @@ const staff_file = `
 pub fn token_of(name: Str) -> Text { "token-for-the-tests-{name}" }
 
 pub fn with_server(scene: fn()) {
-  tokens =
-    ["office", "ann", "bo", "cy", "dee", "sue"].map(name => "{name}:{token_of(name)}").join(",")
+  names = ["office", "ann", "bo", "cy", "dee", "eli", "sue"]
+  tokens = names.map(name => "{name}:{token_of(name)}").join(",")
   scenarios.run(
     main.main,
     settings: ["--listen", "127.0.0.1:8090", "--staff", "staff.json", "TOKENS={tokens}"],
@@ -78,3 +79,7 @@ pub fn case_in(reply: Str) -> Int? fails json.Error {
 
 // Asks for a return, without waiting for one.
 pub fn next_case(examiner: Str) -> Int? { case_in(send(examiner, "NEXT 0")) }
+
+pub fn start_waiting(examiners: [Str]) {
+  for examiner in examiners { expect send(examiner, "NEXT") == "" }
+}

@@ -1,12 +1,9 @@
 // How examiners wait for a return, tested on the real main.
 import server/scenarios { checkpoint, close, send_sigterm, set_disk_fault, wait }
-import ./scenes { case_in, next_case, receive, send, sign_in, submit, taxpayers, with_server }
+import ./scenes { case_in, next_case, receive, send, sign_in, start_waiting, submit, taxpayers }
+import ./scenes { with_server }
 
 with scenarios
-
-fn start_waiting(examiners: [Str]) {
-  for examiner in examiners { expect send(examiner, "NEXT") == "" }
-}
 
 test "examiners are served in the order that they began to wait, among those who are cleared" {
   with_server(() => {

@@ -1,0 +1,124 @@
+// Who gets which return when several examiners are waiting, tested on the real main.
+//
+// Ann and Bo are cleared for every reason, Cy only for totals, and Eli only for schedules.
+import server/scenarios { close }
+import ./scenes { case_in, next_case, receive, send, sign_in, start_waiting, submit, taxpayers }
+import ./scenes { with_server }
+
+with scenarios
+
+// One taxpayer has cases 1 and 3 for totals, and case 2 for a schedule. Ann holds case 1.
+fn with_three_returns(scene: fn()) {
+  with_server(() => {
+    sign_in(["office", "ann", "bo", "cy", "eli"])
+    submit("a", taxpayers[0], [:mismatched_totals])
+    submit("b", taxpayers[0], [:missing_schedule])
+    submit("c", taxpayers[0], [:mismatched_totals])
+    expect next_case("ann") == 1
+    scene()
+  })
+}
+
+// Returns the case that a waiting examiner has been handed, or none if they're still waiting.
+fn handed_to(examiner: Str) -> Int? {
+  reply = receive(examiner)
+  expect reply != "NONE"
+  if reply == "" { none } else { case_in(reply) }
+}
+
+test "a resolution frees a return for the specialist who has waited longest" {
+  with_three_returns(() => {
+    start_waiting(["eli", "bo"])
+    expect send("ann", "RESOLVE 1") == "OK"
+    expect handed_to("eli") == 2
+    expect handed_to("bo") is none
+    expect send("eli", "RESOLVE 2") == "OK"
+    expect handed_to("bo") == 3
+  })
+}
+
+test "an escalated return that no waiting examiner is cleared for holds nobody up" {
+  with_three_returns(() => {
+    start_waiting(["eli", "bo"])
+    expect send("ann", "ESCALATE 1") == "OK"
+    expect handed_to("eli") == 2
+    expect handed_to("bo") is none
+  })
+}
+
+test "a return that's put back goes to the specialist who has waited longest" {
+  with_server(() => {
+    sign_in(["office", "ann", "bo", "eli"])
+    submit("a", taxpayers[0], [:missing_schedule])
+    submit("b", taxpayers[0], [:mismatched_totals])
+    expect next_case("ann") == 1
+    start_waiting(["eli", "bo"])
+
+    disconnects = each(false, true)
+    if disconnects { close("ann") } else { expect send("ann", "HANDBACK 1") == "OK" }
+    expect handed_to("eli") == 1
+    expect handed_to("bo") is none
+  })
+}
+
+test "the older of two freed returns goes first, whichever specialist has waited longer" {
+  with_three_returns(() => {
+    (first, second) = each(("eli", "cy"), ("cy", "eli"))
+    start_waiting([first, second])
+    expect send("ann", "RESOLVE 1") == "OK"
+    expect handed_to("eli") == 2
+    expect handed_to("cy") is none
+    expect send("eli", "RESOLVE 2") == "OK"
+    expect handed_to("cy") == 3
+  })
+}
+
+test "a generalist who has waited longest goes ahead of a specialist" {
+  with_three_returns(() => {
+    start_waiting(["bo", "eli"])
+    expect send("ann", "RESOLVE 1") == "OK"
+    expect handed_to("bo") == 2
+    expect handed_to("eli") is none
+  })
+}
+
+test "a newer return goes out at once if no waiting examiner is cleared for the older one" {
+  with_three_returns(() => {
+    start_waiting(["cy"])
+    expect send("ann", "RESOLVE 1") == "OK"
+    expect handed_to("cy") == 3
+  })
+}
+
+test "no return is kept for an examiner who has disconnected" {
+  with_three_returns(() => {
+    start_waiting(["eli", "cy"])
+    close("eli")
+    expect send("ann", "RESOLVE 1") == "OK"
+    expect handed_to("cy") == 3
+  })
+}
+
+test "a hold that frees two taxpayers serves two examiners" {
+  with_server(() => {
+    sign_in(["office", "ann", "bo", "eli"])
+    submit("a", taxpayers[0], [])
+    submit("a2", taxpayers[1], [:mismatched_totals], amends: "a")
+    expect next_case("ann") == 2
+    submit("b", taxpayers[0], [:missing_schedule])
+    submit("c", taxpayers[1], [:mismatched_totals])
+    start_waiting(["eli", "bo"])
+
+    expect send("ann", "RESOLVE 2") == "OK"
+    expect handed_to("eli") == 3
+    expect handed_to("bo") == 4
+  })
+}
+
+test "those who were waiting are served before the holder's next request is read" {
+  with_three_returns(() => {
+    start_waiting(["cy"])
+    expect send("ann", "RESOLVE 1\nNEXT 0") == "OK\nNONE"
+    expect handed_to("cy") == 3
+  })
+}
