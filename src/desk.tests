@@ -1,83 +1,25 @@
-// Compares the desk with a slow model, which is written from the spec and NOTES.md and calls none
-// of the desk's code.
+// Compares the desk with the slow model, and tries the store's rules on changes that break them.
 import sim
+import ./model { Model }
 import ./reasons { Reason, Reasons }
 import ./tax_number { TaxNumber }
 
-// The first two pass the check, and the last doesn't.
-const numbers: List<Text> = ["046454286", "130692544", "046454287"]
 const seat_count = 4
-
-// A return's place in the model's list is its case number less one.
-data ModelReturn {
-  number: Text,
-  faults: List<Reason>,
-  amends: Int?,
-  is_escalated: Bool = false,
-  is_resolved: Bool = false,
-  holder: Int? = none,
-}
-
-type Model { returns: List<ModelReturn> = [] }
-
-fn ModelReturn.is_open(self) -> Bool { not @faults.is_empty() and not @is_resolved }
-
-// Returns what a return amends, what that amends, and so on.
-fn Model.originals(self, at: Int) -> List<ModelReturn> {
-  original = @returns[at].amends else return []
-  [@returns[original]] + @originals(original)
-}
-
-fn Model.numbers(self, at: Int) -> List<Text> {
-  [@returns[at].number, (@originals(at).last() else @returns[at]).number]
-}
-
-fn Model.is_eligible(self, at: Int) -> Bool {
-  for other, held in @returns {
-    if held.holder is not none and @numbers(other).any(number => @numbers(at).has(number)) {
-      return false
-    }
-  }
-
-  @returns[at].is_open() and not @originals(at).any(original => original.is_open())
-}
-
-fn Model.hand_out(edit self, seat: Int, cleared_for: [Reason], is_senior: Bool) -> Int? {
-  for at in 0..@returns.size {
-    is_cleared = @returns[at].faults.all(fault => cleared_for.has(fault))
-      and (is_senior or not @returns[at].is_escalated)
-    if is_cleared and @is_eligible(at) {
-      @returns[at].holder = seat
-      return at + 1
-    }
-  }
-
-  none
-}
-
-fn Model.held_by(self, seat: Int) -> Int? { @returns.find_where(held => held.holder == seat) }
 
 fn submit_any(edit desk: Desk, edit model: Model) {
   at = model.returns.size
-  number = numbers[Sim.below(numbers.size)]
-  amends: Int? = if at > 0 and Sim.below(2) == 0 { Sim.below(at) } else { none }
-  var faults = List<Reason>()
-  if number == numbers[2] { faults.push(:bad_number) }
-  if Sim.below(2) == 0 { faults.push(:mismatched_totals) }
-  if Sim.below(2) == 0 { faults.push(:missing_schedule) }
-
+  drawn = model.receive_any()
   (case, _) = desk.receive(TaxReturn {
     reference: "return {at}",
-    number: TaxNumber(number),
-    total: if faults.has(:mismatched_totals) { 1 } else { 0 },
+    number: TaxNumber(drawn.number),
+    total: if drawn.faults.has(:mismatched_totals) { 1 } else { 0 },
     lines: [],
     required: ["C"],
-    attached: if faults.has(:missing_schedule) { [] } else { ["C"] },
-    amends: if amends is some(original) { Reference.of("return {original}") } else { none },
+    attached: if drawn.faults.has(:missing_schedule) { [] } else { ["C"] },
+    amends: if drawn.amends is some(original) { Reference.of("return {original}") } else { none },
   })
 
   expect Int(case) == at + 1
-  model.returns.push(ModelReturn { number, faults, amends })
 }
 
 fn ask_with_any_clearance(edit desk: Desk, edit model: Model, seat: Int) {

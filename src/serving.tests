@@ -1,9 +1,12 @@
 // Who gets which return when several examiners are waiting, tested on the real main.
 //
 // Ann and Bo are cleared for every reason, Cy only for totals, and Eli only for schedules.
+import sim
 import server/scenarios { close }
-import ./scenes { case_in, next_case, receive, send, sign_in, start_waiting, submit, taxpayers }
-import ./scenes { with_server }
+import ./model { Model, ModelExaminer }
+import ./reasons { Reason }
+import ./scenes { case_in, next_case, receive, reconnect, send, sign_in, start_waiting, submit }
+import ./scenes { taxpayers, with_server }
 
 with scenarios
 
@@ -120,5 +123,86 @@ test "those who were waiting are served before the holder's next request is read
     start_waiting(["cy"])
     expect send("ann", "RESOLVE 1\nNEXT 0") == "OK\nNONE"
     expect handed_to("cy") == 3
+  })
+}
+
+// ## Any examiners, and any returns
+
+// An examiner's seat in the model is their place in this list.
+const names: List<Text> = ["ann", "bo", "cy", "dee", "eli"]
+
+fn model_examiner(seat: Int) -> ModelExaminer {
+  match names[seat] {
+    "cy" => ModelExaminer { seat, cleared_for: [:mismatched_totals] }
+    "dee" => ModelExaminer { seat, cleared_for: [:mismatched_totals], is_senior: true }
+    "eli" => ModelExaminer { seat, cleared_for: [:missing_schedule] }
+    else => ModelExaminer { seat, cleared_for: Reason.all }
+  }
+}
+
+fn submit_any(edit model: Model) {
+  reference = "return {model.returns.size}"
+  drawn = model.receive_any()
+  amends: Text? = drawn.amends.map(original => "return {original}")
+  submit(reference, drawn.number, drawn.faults, amends)
+}
+
+fn ask_with_or_without_waiting(edit model: Model, seat: Int) {
+  waits = Sim.below(4) > 0
+  reply = send(names[seat], if waits { "NEXT" } else { "NEXT 0" })
+  model.waiting.push(model_examiner(seat))
+  model.serve()
+  if model.held_by(seat) is some(at) {
+    expect case_in(reply) == at + 1
+  } else {
+    expect reply == if waits { "" } else { "NONE" }
+    if not waits { model.waiting.retain(examiner => examiner.seat != seat) }
+  }
+}
+
+fn end_hold_in_any_way(edit model: Model, seat: Int, at: Int) {
+  edit held = model.returns[at]
+  held.holder = none
+  match Sim.below(4) {
+    0 => reconnect([names[seat]])
+    1 => expect send(names[seat], "HANDBACK {at + 1}") == "OK"
+    2 if not held.is_escalated => {
+      expect send(names[seat], "ESCALATE {at + 1}") == "OK"
+      held.is_escalated = true
+    }
+    else => {
+      expect send(names[seat], "RESOLVE {at + 1}") == "OK"
+      held.is_resolved = true
+    }
+  }
+}
+
+fn take_any_step(edit model: Model) {
+  seat = Sim.below(names.size)
+  if Sim.below(4) == 0 {
+    submit_any(edit model)
+  } else if model.held_by(seat) is some(at) {
+    end_hold_in_any_way(edit model, seat, at)
+  } else if not model.waiting.any(examiner => examiner.seat == seat) {
+    ask_with_or_without_waiting(edit model, seat)
+  } else if Sim.below(4) == 0 {
+    reconnect([names[seat]])
+    model.waiting.retain(examiner => examiner.seat != seat)
+  }
+}
+
+test "after any step, each waiting examiner is handed just what the model hands them" {
+  set_time_limit(120s)
+  with_server(() => {
+    sign_in(["office", "ann", "bo", "cy", "dee", "eli"])
+    simulate(only: [], () => {
+      var model = Model {}
+      for _ in 0..60 {
+        take_any_step(edit model)
+        seats = model.waiting.map(examiner => examiner.seat)
+        model.serve()
+        for seat in seats { expect handed_to(names[seat]) == model.held_by(seat).map(at => at + 1) }
+      }
+    })
   })
 }
