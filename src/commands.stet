@@ -1,13 +1,10 @@
 // Carries out a signed-in member's requests. Each returns only once its change is safely on disk.
-import error
 import json
 import logging
 import tasks
 import server/listener
-import server/rules
 import ./backlog
-import ./clearance { Clearance }
-import ./desk { database, Desk, SeatId }
+import ./desk { database, Desk, SeatId, Waiter }
 import ./filing { CaseId, Filing, Outcome }
 import ./handout
 import ./lobby { Lobby }
@@ -26,7 +23,7 @@ pub fn Session.new(member: Member) -> Session { Session { seat: Lobby.new_seat()
 fn leave(seat: SeatId, member: Member) {
   if not member.rights.is_examiner() { return }
   loop {
-    released = database.change(rules.no_caller(), (desk, _) => desk.release(seat)) catch _ {
+    released = release(seat) catch _ {
       if tasks.sleep(1s) is :woke { continue } else { return }
     }
 
@@ -38,14 +35,28 @@ fn leave(seat: SeatId, member: Member) {
   }
 }
 
-fn change_holds<T: Copy + Owned>(apply: pure fn(edit Desk) -> T fails Rejection uses nothing) -> T {
-  outcome = database.change(rules.no_caller(), (desk, tx) => {
+fn release(seat: SeatId) -> CaseId? {
+  is_stopping = listener.is_stopping()
+  lobby.change_desk((desk, tx, line) => {
+    tx.allow_when_full()
+    released = desk.release(seat)
+    (released, if released is none or is_stopping { [] } else { desk.serve(line) })
+  })
+}
+
+// Whatever `apply` frees is handed out in the same change, so no later request can get in between.
+fn change_holds(apply: pure fn(edit Desk) fails Rejection uses nothing) {
+  lobby.change_desk((desk, tx, line) => {
     tx.allow_when_full()  // A desk that has no room for new returns still has to be worked.
     apply(edit desk)
+    ((), desk.serve(line))
   })
 
   lobby.refresh()
-  outcome
+}
+
+fn serve_line() {
+  change_holds(_ => {}) catch Rejection(_) { panic("serving refuses nothing") }
 }
 
 // A return is logged by its case number alone, since the office's reference may contain anything.
@@ -73,38 +84,25 @@ fn is_allowed(rights: Rights, request: Request) -> Bool {
 }
 
 fn Session.submit(self, tax_return: TaxReturn) -> Text {
-  (case, filing) = database.change(rules.no_caller(), (desk, _) => desk.receive(tax_return))
+  (case, filing) = lobby.change_desk((desk, _, line) => {
+    received = desk.receive(tax_return)
+    (received, if desk.is_wanted(received.0, line) { desk.serve(line) } else { [] })
+  })
+
   lobby.notice_arrivals()
   log_event(if filing.is_flagged() { "flagged" } else { "passed validation" }, case, @member)
   "OK {json.object().put("case", Int(case)).put("reasons", filing.needs.reasons.list()).finish()}"
 }
 
 fn Session.next(self, edit connection: listener.Connection, timeout: Duration) -> Text {
-  database.state().check_seat_is_free(@seat)
-  cleared = @member.rights.clearance()
-  turn = lobby.wait_for_turn(edit connection, cleared, timeout, () => take_turn(@seat, cleared))
-  match turn else return "NONE" {
-    :handed(case, filing) => {
-      log_event("handed out", case, @member)
-      "OK {handout.describe(case, filing, database.state().taxpayers)}"
-    }
-    :failed(failure) => fail failure
-  }
-}
+  if database.state().is_holding(@seat) { fail Rejection.holding }
+  waiter = Waiter { seat: @seat, cleared: @member.rights.clearance() }
+  lobby.wait_in_line(edit connection, waiter, timeout, serve_line)
 
-// A wait can't pass a failure on, so it comes out as a value.
-type Turn = handed(CaseId, Filing) | failed(error.Error)
-
-fn take_turn(seat: SeatId, cleared: Clearance) -> Turn? {
-  handed = change_holds(desk => desk.hand_out(seat, cleared)) catch e {
-    match e {
-      error.Error(failure) => return :failed(failure)
-      Rejection(_) => panic("the seat was free when it began to wait")
-    }
-  }
-
-  (case, filing) = try handed
-  :handed(case, filing)
+  state = database.state()
+  (case, filing) = state.held_by(@seat) else return "NONE"
+  log_event("handed out", case, @member)
+  "OK {handout.describe(case, filing, state.taxpayers)}"
 }
 
 fn Session.finish(self, case: CaseId, outcome: Outcome) -> Text {

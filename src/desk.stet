@@ -12,6 +12,12 @@ import ./tax_return { TaxReturn }
 // One connection. An examiner who connects twice is treated as two examiners.
 pub type SeatId = distinct Int
 
+// An examiner who has asked for a return. In a line of them, the first has waited longest.
+pub data Waiter { seat: SeatId, cleared: Clearance }
+
+// The line as it stood when a change began. A higher number is a later change.
+pub data LineCopy { number: Int, waiters: List<Waiter> }
+
 // What a later amendment needs to know. It's kept for every return, even a clean or a resolved one.
 data Receipt { first_filer: TaxpayerId, amendments_wait_for: CaseId? }
 
@@ -43,6 +49,9 @@ pub type Desk {
 
   // A hold lasts no longer than its connection, so it isn't saved.
   holds: store.Table<SeatId, Hold, store.Unsaved, HoldIndexes> = store.Table(),
+
+  // The newest copy of the line that any change has brought, in the one row `line_key`.
+  line: store.Table<Int, LineCopy, store.Unsaved> = store.Table(),
 }
 
 pub Desk is store.Tables
@@ -140,6 +149,15 @@ fn Desk.original_of(self, tax_return: TaxReturn) -> Receipt? {
 
 // ## Handing out
 
+const line_key = 0
+
+// Changes that overlap may run in either order, and an older copy may list someone who has left.
+pub fn Desk.newest_line(edit self, brought: LineCopy) -> List<Waiter> {
+  if @line.get(line_key) is some(known) and known.number > brought.number { return known.waiters }
+  @line.put(line_key, brought)
+  brought.waiters
+}
+
 fn Desk.is_held(self, taxpayer: TaxpayerId) -> Bool {
   claim result == any seat: SeatId {
     @holds.row(seat) is some(hold) and includes(hold.filers, taxpayer)
@@ -176,55 +194,103 @@ pub fn Desk.needs_if_eligible(self, case: CaseId) -> Clearance? {
   if @is_eligible(filing) { filing.needs } else { none }
 }
 
-fn Desk.oldest_for(self, cleared: Clearance) -> CaseId? {
-  claim if result is some(oldest) { @may_work(oldest, cleared) }
-  claim every case: CaseId {
-    if @may_work(case, cleared) { result is some(oldest) and oldest <= case }
+// Returns the place in line of the first examiner who could take such a return. One who has just
+// been served may not have left the line yet.
+fn Desk.first_cleared(self, line: [Waiter], needs: Clearance) -> Size? {
+  claim if result is some(place) { place < line.size and @waits_for_one(line[place], needs) }
+  claim every ahead in 0..(result else line.size) { not @waits_for_one(line[ahead], needs) }
+
+  line.find_where(waiter => waiter.cleared.covers(needs) and not @holds.has(waiter.seat))
+}
+
+// Returns the oldest eligible return that anyone in line could take, and the place of its taker.
+fn Desk.oldest_for(self, line: [Waiter]) -> (CaseId, Size)? {
+  claim if result is some((case, place)) { @is_first_for(line, place, case) }
+  claim every waiter in line {
+    every other: CaseId {
+      if @could_take(waiter, other) { result is some((case, _)) and case <= other }
+    }
   }
 
-  var oldest: CaseId? = none
+  var oldest: (CaseId, Size)? = none
   for done, needs in every_clearance {
-    invariant every case: CaseId {
-      if @may_work(case, cleared)
-          and @backlog.row(case) is some(filing)
-          and every_clearance[..done].has(filing.needs) {
-        oldest is some(found) and found <= case
+    invariant if oldest is some((case, place)) { @is_first_for(line, place, case) }
+    invariant every waiter in line {
+      every other: CaseId {
+        if @could_take(waiter, other)
+            and @backlog.row(other) is some(filing)
+            and every_clearance[..done].has(filing.needs) {
+          oldest is some((case, _)) and case <= other
+        }
       }
     }
 
-    if not cleared.covers(needs) { continue }
-    candidate = @oldest_in_queue(needs) else continue
-    oldest = min(candidate, oldest else candidate)
+    place = @first_cleared(line, needs) else continue
+    case = @oldest_in_queue(needs) else continue
+    if oldest is not some((found, _)) or case < found { oldest = (case, place) }
   }
 
   oldest
 }
 
-pub fn Desk.check_seat_is_free(self, seat: SeatId) {
-  if @holds.has(seat) { fail Rejection.holding }
-}
-
-// Gives the seat the oldest eligible return that it's cleared for, if there is one.
-pub fn Desk.hand_out(edit self, seat: SeatId, cleared: Clearance) -> (CaseId, Filing)? {
-  claim fails == (old @holds.row(seat) is not none)
-  claim if succeeds and result is some((case, filing)) {
-    (old self).may_work(case, cleared)
-      and @backlog.row(case) == filing
-      and @holds.row(seat) == Hold { case, filers: filing.filers }
+// Makes the next handout, if there is one, and returns the place in line of whoever gets it.
+fn Desk.hand_out(edit self, line: [Waiter]) -> Size? {
+  // Nobody who has waited longer could have taken the return.
+  claim if result is some(place) {
+    place < line.size
+      and @holds.row(line[place].seat) is some(hold)
+      and (old self).is_first_for(line, place, hold.case)
+      and @backlog.row(hold.case)?.filers == hold.filers
   }
 
   // No older return could have been handed out, and nobody is turned away while one could.
-  claim if succeeds {
+  claim every waiter in line {
     every other: CaseId {
-      if (old self).may_work(other, cleared) { result is some((case, _)) and case <= other }
+      if (old self).could_take(waiter, other) {
+        result is some(place) and @holds.row(line[place].seat) is some(hold) and hold.case <= other
+      }
     }
   }
 
-  @check_seat_is_free(seat)
-  case = try @oldest_for(cleared)
-  filing = @unresolved_filing(case)
-  @holds.insert(seat, Hold { case, filers: filing.filers })
-  (case, filing)
+  (case, place) = try @oldest_for(line)
+  @holds.insert(line[place].seat, Hold { case, filers: @unresolved_filing(case).filers })
+  place
+}
+
+// Hands out returns until nobody in line can take one. Returns the seats that were served.
+pub fn Desk.serve(edit self, line: [Waiter]) -> List<SeatId> {
+  // Nobody is left waiting while there's an eligible return that they're cleared for.
+  claim every waiter in line {
+    every case: CaseId { not @could_take(waiter, case) }
+  }
+
+  // Nobody is left waiting while someone behind them is given a return that they're cleared for.
+  claim @passed_nobody_over(old self, line)
+
+  var served = List<SeatId>()
+  spec before = self
+  loop {
+    invariant if before.is_valid() { @is_valid() }
+    invariant identical(self, Desk { ..before, holds: @holds })
+    invariant @passed_nobody_over(before, line)
+
+    place = @hand_out(line) else break
+    served.push(line[place].seat)
+  }
+
+  served
+}
+
+// A new return changes no other's eligibility, so it's worth a search only if it can be taken.
+pub fn Desk.is_wanted(self, case: CaseId, line: [Waiter]) -> Bool {
+  @needs_if_eligible(case) is some(needs) and @first_cleared(line, needs) is not none
+}
+
+pub fn Desk.is_holding(self, seat: SeatId) -> Bool { @holds.has(seat) }
+
+pub fn Desk.held_by(self, seat: SeatId) -> (CaseId, Filing)? {
+  hold = try @holds.get(seat)
+  (hold.case, @unresolved_filing(hold.case))
 }
 
 // ## Ending a hold

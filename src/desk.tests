@@ -1,6 +1,6 @@
 // Compares the desk with the slow model, and tries the store's rules on changes that break them.
 import sim
-import ./model { Model }
+import ./model { Model, ModelExaminer }
 import ./reasons { Reason, Reasons }
 import ./tax_number { TaxNumber }
 
@@ -25,8 +25,32 @@ fn submit_any(edit desk: Desk, edit model: Model) {
 fn ask_with_any_clearance(edit desk: Desk, edit model: Model, seat: Int) {
   cleared_for = Reason.all.filter(_ => Sim.below(5) > 0)
   is_senior = Sim.below(2) == 0
-  handed = desk.hand_out(SeatId(seat), Clearance { reasons: Reasons.of(cleared_for), is_senior })
+  cleared = Clearance { reasons: Reasons.of(cleared_for), is_senior }
+  _ = desk.serve([Waiter { seat: SeatId(seat), cleared }])
+  handed = desk.held_by(SeatId(seat))
   expect handed.map(((case, _)) => Int(case)) == model.hand_out(seat, cleared_for, is_senior)
+}
+
+// The line goes round the seats from `first`, so it may have examiners who already hold a return.
+fn serve_any_line(edit desk: Desk, edit model: Model, first: Int) {
+  var line = List<Waiter>()
+  model.waiting = []
+  for place in 0..seat_count {
+    seat = (first + place) % seat_count
+    cleared_for = Reason.all.filter(_ => Sim.below(3) > 0)
+    is_senior = Sim.below(2) == 0
+    cleared = Clearance { reasons: Reasons.of(cleared_for), is_senior }
+    line.push(Waiter { seat: SeatId(seat), cleared })
+    if model.held_by(seat) is none {
+      model.waiting.push(ModelExaminer { seat, cleared_for, is_senior })
+    }
+  }
+
+  _ = desk.serve(line)
+  model.serve()
+  for seat in 0..seat_count {
+    expect desk.held_by(SeatId(seat)).map(((case, _)) => Int(case) - 1) == model.held_by(seat)
+  }
 }
 
 fn end_hold_in_any_way(edit desk: Desk, edit model: Model, seat: Int, at: Int) {
@@ -61,6 +85,8 @@ test "the desk hands out what the model does, and loses no return" {
         submit_any(edit desk, edit model)
       } else if model.held_by(seat) is some(at) {
         end_hold_in_any_way(edit desk, edit model, seat, at)
+      } else if Sim.below(3) == 0 {
+        serve_any_line(edit desk, edit model, first: seat)
       } else {
         ask_with_any_clearance(edit desk, edit model, seat)
       }
@@ -69,6 +95,14 @@ test "the desk hands out what the model does, and loses no return" {
         == model.returns.count(each => each.is_open())
     }
   })
+}
+
+test "a change that was overtaken serves the newer line" {
+  var desk = Desk()
+  waiter = Waiter { seat: SeatId(1), cleared: every_clearance[1] }
+  expect desk.newest_line(LineCopy { number: 1, waiters: [waiter] }) == [waiter]
+  expect desk.newest_line(LineCopy { number: 3, waiters: [] }).is_empty()
+  expect desk.newest_line(LineCopy { number: 2, waiters: [waiter] }).is_empty()
 }
 
 // Returns whether the store would save this edit of a desk that has one return, which isn't held.

@@ -38,6 +38,33 @@ spec fn Desk.may_work(self, case: CaseId, cleared: Clearance) -> Bool {
   @backlog.row(case) is some(filing) and is_cleared_for(cleared, filing.needs) and @is_free(filing)
 }
 
+spec fn Desk.waits_for_one(self, waiter: Waiter, needs: Clearance) -> Bool {
+  @holds.row(waiter.seat) is none and is_cleared_for(waiter.cleared, needs)
+}
+
+spec fn Desk.could_take(self, waiter: Waiter, case: CaseId) -> Bool {
+  @holds.row(waiter.seat) is none and @may_work(case, waiter.cleared)
+}
+
+spec fn Desk.is_first_for(self, line: [Waiter], place: Int, case: CaseId) -> Bool {
+  0 <= place < line.size
+    and @could_take(line[place], case)
+    and every ahead in 0..place { not @could_take(line[ahead], case) }
+}
+
+// Whoever is cleared for a newly held return, and still has none, is behind its holder in line.
+spec fn Desk.passed_nobody_over(self, before: Desk, line: [Waiter]) -> Bool {
+  every seat: SeatId, place: Int {
+    if 0 <= place < line.size
+        and before.holds.row(seat) is none
+        and @holds.row(seat) is some(hold)
+        and @backlog.row(hold.case) is some(filing)
+        and @waits_for_one(line[place], filing.needs) {
+      line[..place].any(ahead => ahead.seat == seat)
+    }
+  }
+}
+
 // ## What every change keeps true
 
 spec fn Desk.is_valid(self) -> Bool {

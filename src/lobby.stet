@@ -1,21 +1,44 @@
 // Where examiners wait their turn. None of this outlasts the process.
 //
-// There's a line for each of the desk's queues, and an examiner stands in every line that they're
-// cleared for. The lines only decide who asks the desk next. What they get is up to the desk.
+// Each change to the desk is given the line as it stands, and serves it before the next change
+// runs. So who gets what is up to the desk. But a change doesn't know of anyone who joins after it
+// began, so there's also a lookout for each of the desk's queues, who asks for another change
+// whenever that queue is ready.
+import error
 import server/listener
+import server/rules
+import server/saved_state { Tx }
 import server/waiters
 import ./clearance { Clearance, every_clearance }
-import ./desk { database, SeatId }
+import ./desk { database, Desk, LineCopy, SeatId, Waiter }
 import ./filing { CaseId }
+import ./rejection { Rejection }
 
-pub shared port Lobby = Room { new_seat, answer_waiter, set_ready, cases_seen, set_cases_seen }
+pub shared port Lobby = Room {
+  new_seat,
+  join,
+  leave,
+  copy_line,
+  copies_made,
+  wake,
+  answer_waiter,
+  is_ready_for,
+  set_ready,
+  cases_seen,
+  set_cases_seen,
+}
 
 pub type Room {
   seats_given: Int = 0,
-  lines: waiters.Waiters = waiters.Waiters.new(),
+  line: List<Waiter> = [],
+  copies_made: Int = 0,
 
-  // For each of `every_clearance`, whether its queue has an eligible return. Finding that out means
-  // passing over the ineligible ones, which is too slow to do for each waiter.
+  // An examiner waits at their seat's key to be served, and at the key of each queue that they're
+  // cleared for to be its lookout.
+  waits: waiters.Waiters = waiters.Waiters.new(),
+
+  // For each of `every_clearance`, whether its queue may have an eligible return. Finding that out
+  // means passing over the ineligible ones, which is too slow to do for each waiter.
   is_ready: List<Bool> = List.filled(every_clearance.size, false),
   cases_seen: Size = 0,  // How many returns `is_ready` takes into account.
 }
@@ -27,16 +50,42 @@ fn Room.new_seat(edit self) -> SeatId {
   SeatId(@seats_given)
 }
 
-fn Room.answer_waiter(edit self, query: waiters.Query) -> waiters.Reply {
-  @lines.answer(query, line => turns(@is_ready[line[0]]))
+// However a wait ends, its Place is dropped, which takes the examiner out of the line.
+unique type Place { seat: SeatId } cleanup Lobby.leave(seat)
+
+fn Room.join(edit self, waiter: Waiter) -> Place {
+  @line.push(waiter)
+  Place { seat: waiter.seat }
+}
+
+fn Room.leave(edit self, seat: SeatId) { @line.retain(waiter => waiter.seat != seat) }
+
+fn Room.copy_line(edit self) -> LineCopy {
+  @copies_made += 1
+  LineCopy { number: @copies_made, waiters: @line }
+}
+
+fn Room.copies_made(self) -> Int { @copies_made }
+
+fn Room.wake(edit self, seat: SeatId) { @waits.wake(seat_key(seat), 1) }
+
+// A queue's key is one byte, and this is longer.
+fn seat_key(seat: SeatId) -> List<u8> { concat(["seat {Int(seat)}"]) }
+
+fn Room.answer_waiter(edit self, query: waiters.Query, is_served: Bool) -> waiters.Reply {
+  @waits.answer(query, key => turns(if key is [queue] { @is_ready[queue] } else { is_served }))
+}
+
+fn Room.is_ready_for(self, cleared: Clearance) -> Bool {
+  queues_for(cleared).any(queue => @is_ready[queue])
 }
 
 fn Room.set_ready(edit self, queue: u8, is_ready: Bool) {
   @is_ready[queue] = is_ready
-  @lines.wake([queue], turns(is_ready))
+  @waits.wake([queue], turns(is_ready))
 }
 
-// A line moves one examiner at a time, since each handout may make other returns ineligible.
+// One lookout is enough, since the change that they ask for serves everyone.
 fn turns(is_ready: Bool) -> Size {
   if is_ready { 1 } else { 0 }
 }
@@ -44,6 +93,30 @@ fn turns(is_ready: Bool) -> Size {
 fn Room.cases_seen(self) -> Size { @cases_seen }
 
 fn Room.set_cases_seen(edit self, count: Size) { @cases_seen = count }
+
+fn queues_for(cleared: Clearance) -> List<u8> {
+  var queues = List<u8>()
+  for queue, needs in every_clearance {
+    if cleared.covers(needs) { queues.push(u8(queue)) }
+  }
+
+  queues
+}
+
+// Makes a change, and wakes the examiners that it served. `apply` is given the line, and returns
+// its own result and their seats.
+pub fn change_desk<T: Copy + Owned>(
+  apply: pure fn(edit Desk, edit Tx, [Waiter]) -> (T, List<SeatId>) fails Rejection uses nothing,
+) -> T {
+  line = Lobby.copy_line()
+  (outcome, served) = database.change(rules.no_caller(), (desk, tx) => {
+    waiting = desk.newest_line(line)
+    apply(edit desk, edit tx, waiting)
+  })
+
+  for seat in served { Lobby.wake(seat) }
+  outcome
+}
 
 // Call this at startup, and after any change to who holds what.
 pub fn refresh() {
@@ -64,28 +137,63 @@ pub fn notice_arrivals() {
   Lobby.set_cases_seen(state.case_count())
 }
 
-// Calls `ask` at each of the examiner's turns, until it returns something. Returns none if the time
-// runs out or the server is stopping.
-pub fn wait_for_turn<T: Owned>(
+// Waits in line until the examiner holds a return, the time runs out or the server is stopping.
+// `serve` makes a change that serves the line. If this fails, they may still be handed a return,
+// so their session has to end.
+pub fn wait_in_line(
   edit connection: listener.Connection,
-  cleared: Clearance,
+  waiter: Waiter,
   timeout: Duration,
-  ask: concurrent fn() -> T?,
-) -> T? {
-  var lines = List<List<u8>>()
-  for queue, needs in every_clearance {
-    if cleared.covers(needs) { lines.push([u8(queue)]) }
-  }
+  serve: concurrent fn() fails error.Error,
+) {
+  place = Lobby.join(waiter)
+  copies_before = Lobby.copies_made()
 
-  waiters.wait_in_queue(
+  // If newcomers left this to the lookout, one change could have a long search to make for each.
+  if Lobby.is_ready_for(waiter.cleared) { serve() }
+  if not is_served(waiter) { wait_to_be_served(edit connection, waiter, timeout, serve) }
+  _ = take place
+
+  // A change that began during the wait may yet serve them. Once the desk has saved a line without
+  // them, it either has or never will.
+  if not is_served(waiter) and Lobby.copies_made() > copies_before {
+    change_desk((_, tx, _) => {
+      tx.allow_when_full()
+      ((), [])
+    })
+  }
+}
+
+fn is_served(waiter: Waiter) -> Bool { database.state().is_holding(waiter.seat) }
+
+// A wait can't pass a failure on, so it comes out as a value.
+type Turn = served | failed(error.Error)
+
+fn wait_to_be_served(
+  edit connection: listener.Connection,
+  waiter: Waiter,
+  timeout: Duration,
+  serve: concurrent fn() fails error.Error,
+) {
+  var keys: List<List<u8>> = [seat_key(waiter.seat)]
+  for queue in queues_for(waiter.cleared) { keys.push([queue]) }
+
+  turn = waiters.wait_in_queue<Turn>(
     edit connection,
-    lines.map(line => line[..]),
+    keys.map(key => key[..]),
     timeout,
-    waiters.WaitOptions { max_keys: lines.size },
+    waiters.WaitOptions { max_keys: keys.size },
     query => {
       notice_arrivals()  // A return may have been saved although its connection failed.
-      Lobby.answer_waiter(query)
+      Lobby.answer_waiter(query, is_served(waiter))
     },
-    _ => ask(),
+    _ => {
+      if not is_served(waiter) {
+        serve() catch failure { return :failed(failure) }
+      }
+
+      if is_served(waiter) { :served } else { none }
+    },
   )
+  if turn is some(:failed(failure)) { fail failure }
 }

@@ -32,8 +32,12 @@ fn ModelExaminer.is_cleared_for(self, filed: ModelReturn) -> Bool {
 // Draws a return, and adds it.
 pub fn Model.receive_any(edit self) -> ModelReturn {
   number = numbers[Sim.below(numbers.size)]
-  amends: Int? =
-    if @returns.size > 0 and Sim.below(2) == 0 { Sim.below(@returns.size) } else { none }
+  amends: Int? = if @returns.size > 0 and Sim.below(2) == 0 {
+    Sim.below(@returns.size)
+  } else {
+    none
+  }
+
   var faults = List<Reason>()
   if number == numbers[2] { faults.push(:bad_number) }
   if Sim.below(2) == 0 { faults.push(:mismatched_totals) }

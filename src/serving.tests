@@ -2,7 +2,8 @@
 //
 // Ann and Bo are cleared for every reason, Cy only for totals, and Eli only for schedules.
 import sim
-import server/scenarios { close }
+import tasks
+import server/scenarios { checkpoint, close, send_sigterm, set_disk_fault, wait }
 import ./model { Model, ModelExaminer }
 import ./reasons { Reason }
 import ./scenes { case_in, next_case, receive, reconnect, send, sign_in, start_waiting, submit }
@@ -126,6 +127,100 @@ test "those who were waiting are served before the holder's next request is read
   })
 }
 
+// ## Requests that overlap
+
+test "holds that end together each free a return for whoever has waited longest" {
+  with_three_returns(() => {
+    sign_in(["dee"])
+    submit("d", taxpayers[1], [:mismatched_totals])
+    expect next_case("dee") == 4
+    start_waiting(["eli", "cy", "bo"])
+    replies = simulate(only: [], () => {
+      tasks.all(() => send("ann", "RESOLVE 1\nNEXT 0"), () => send("dee", "HANDBACK 4\nNEXT 0"))
+    })
+
+    expect replies == ("OK\nNONE", "OK\nNONE")
+    expect ["eli", "cy", "bo"].map(name => handed_to(name)) == [some(2), some(4), none]
+  })
+}
+
+test "examiners who begin to wait while a resolution is being saved are served by the same rule" {
+  with_three_returns(() => {
+    set_disk_fault(:slow(10s))
+    expect send("ann", "RESOLVE 1") == ""
+    start_waiting(["cy", "eli", "bo"])
+    wait(2s)
+    expect receive("ann") == "OK"
+    expect ["cy", "eli", "bo"].map(name => handed_to(name)) == [none, some(2), none]
+  })
+}
+
+test "an examiner whose time runs out while their handout is being saved is still told of it" {
+  with_three_returns(() => {
+    expect send("eli", "NEXT 5") == ""
+    set_disk_fault(:slow(10s))
+    expect send("ann", "RESOLVE 1") == ""
+    wait(10s)
+    expect handed_to("eli") == 2
+  })
+}
+
+test "a return passes to the next in line if its examiner disconnects while it's being saved" {
+  with_three_returns(() => {
+    start_waiting(["eli", "bo"])
+    set_disk_fault(:slow(10s))
+    expect send("ann", "RESOLVE 1") == ""
+    close("eli")
+    wait(10s)
+    expect handed_to("bo") == 2
+  })
+}
+
+test "whatever fails, an examiner who is told that there's no return isn't holding one" {
+  with_three_returns(() => {
+    expect send("eli", "NEXT 3") == ""
+    simulate(() => {
+      _ = send("ann", "RESOLVE 1")
+      wait(2s)
+    })
+
+    wait(1m)
+    reply = receive("eli")
+    if not reply.starts_with(`OK {"case":2,`) {
+      expect ["NONE", "ERR down", ""].has(reply)
+      reconnect(["ann"])
+      expect next_case("ann") is some(1 | 2)
+    }
+  })
+}
+
+test "examiners can wait their turn while the disk is failing" {
+  with_server(() => {
+    sign_in(["office", "ann", "bo"])
+    set_disk_fault(:full)
+    expect send("office", scenes.submission("lost", taxpayers[0], [])) == "ERR down"
+    expect next_case("ann") is none
+    start_waiting(["bo", "ann"])
+    set_disk_fault(:ok)
+    wait(1m)
+
+    reconnect(["office"])
+    submit("a", taxpayers[0], [:mismatched_totals])
+    expect handed_to("bo") is not none
+    expect handed_to("ann") is none
+  })
+}
+
+test "a server that's stopping doesn't hand out the returns that it takes back" {
+  with_three_returns(() => {
+    start_waiting(["bo"])
+    since = checkpoint()
+    simulate(only: [], send_sigterm)
+    expect receive("bo") == "NONE"
+    expect not since.was_logged("handed out")
+  })
+}
+
 // ## Any examiners, and any returns
 
 // An examiner's seat in the model is their place in this list.
@@ -201,7 +296,9 @@ test "after any step, each waiting examiner is handed just what the model hands 
         take_any_step(edit model)
         seats = model.waiting.map(examiner => examiner.seat)
         model.serve()
-        for seat in seats { expect handed_to(names[seat]) == model.held_by(seat).map(at => at + 1) }
+        for seat in seats {
+          expect handed_to(names[seat]) == model.held_by(seat).map(at => at + 1)
+        }
       }
     })
   })
