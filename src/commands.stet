@@ -46,13 +46,14 @@ fn release(seat: SeatId) -> CaseId? {
 
 // Whatever `apply` frees is handed out in the same change, so no later request can get in between.
 fn change_holds(apply: pure fn(edit Desk) fails Rejection uses nothing) {
-  lobby.change_desk((desk, tx, line) => {
+  drained = lobby.change_desk((desk, tx, line) => {
     tx.allow_when_full()  // A desk that has no room for new returns still has to be worked.
     apply(edit desk)
-    ((), desk.serve(line))
+    served = desk.serve(line)
+    (desk.awaited_queues(line), served)
   })
 
-  lobby.refresh()
+  lobby.refresh(drained)
 }
 
 fn serve_line() {

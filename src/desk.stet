@@ -281,6 +281,12 @@ pub fn Desk.serve(edit self, line: [Waiter]) -> List<SeatId> {
   served
 }
 
+// Returns the queues that someone in line is still waiting on. After `serve`, none of them has an
+// eligible return.
+pub fn Desk.awaited_queues(self, line: [Waiter]) -> List<Clearance> {
+  every_clearance.filter(needs => @first_cleared(line, needs) is not none)
+}
+
 // A new return changes no other's eligibility, so it's worth a search only if it can be taken.
 pub fn Desk.is_wanted(self, case: CaseId, line: [Waiter]) -> Bool {
   @needs_if_eligible(case) is some(needs) and @first_cleared(line, needs) is not none

@@ -22,7 +22,7 @@ pub shared port Lobby = Room {
   copies_made,
   wake,
   answer_waiter,
-  is_ready_for,
+  is_ready,
   set_ready,
   cases_seen,
   set_cases_seen,
@@ -39,8 +39,8 @@ pub type Room {
 
   // For each of `every_clearance`, whether its queue may have an eligible return. Finding that out
   // means passing over the ineligible ones, which is too slow to do for each waiter.
-  is_ready: List<Bool> = List.filled(every_clearance.size, false),
-  cases_seen: Size = 0,  // How many returns `is_ready` takes into account.
+  ready_queues: List<Bool> = List.filled(every_clearance.size, false),
+  cases_seen: Size = 0,  // How many returns `ready_queues` takes into account.
 }
 
 pub fn Room.new() -> Room { Room {} }
@@ -73,15 +73,13 @@ fn Room.wake(edit self, seat: SeatId) { @waits.wake(seat_key(seat), 1) }
 fn seat_key(seat: SeatId) -> List<u8> { concat(["seat {Int(seat)}"]) }
 
 fn Room.answer_waiter(edit self, query: waiters.Query, is_served: Bool) -> waiters.Reply {
-  @waits.answer(query, key => turns(if key is [queue] { @is_ready[queue] } else { is_served }))
+  @waits.answer(query, key => turns(if key is [queue] { @ready_queues[queue] } else { is_served }))
 }
 
-fn Room.is_ready_for(self, cleared: Clearance) -> Bool {
-  queues_for(cleared).any(queue => @is_ready[queue])
-}
+fn Room.is_ready(self, queue: u8) -> Bool { @ready_queues[queue] }
 
 fn Room.set_ready(edit self, queue: u8, is_ready: Bool) {
-  @is_ready[queue] = is_ready
+  @ready_queues[queue] = is_ready
   @waits.wake([queue], turns(is_ready))
 }
 
@@ -118,11 +116,20 @@ pub fn change_desk<T: Copy + Owned>(
   outcome
 }
 
-// Call this at startup, and after any change to who holds what.
-pub fn refresh() {
+// Call this at startup.
+pub fn open() {
+  refresh()
+  Lobby.set_cases_seen(database.state().case_count())
+}
+
+// Call this after any hold ends. A queue that the change `drained` can't have become ready by it.
+// But a later change may have filled it, so one that's marked as ready is always searched.
+pub fn refresh(drained: [Clearance] = []) {
   state = database.state()
-  for queue, needs in every_clearance { Lobby.set_ready(u8(queue), state.has_eligible(needs)) }
-  Lobby.set_cases_seen(state.case_count())
+  for queue, needs in every_clearance {
+    if drained.has(needs) and not Lobby.is_ready(u8(queue)) { continue }
+    Lobby.set_ready(u8(queue), state.has_eligible(needs))
+  }
 }
 
 // A new return changes no other's eligibility, so this looks only at the new ones.
@@ -150,7 +157,7 @@ pub fn wait_in_line(
   copies_before = Lobby.copies_made()
 
   // If newcomers left this to the lookout, one change could have a long search to make for each.
-  if Lobby.is_ready_for(waiter.cleared) { serve() }
+  if queues_for(waiter.cleared).any(queue => Lobby.is_ready(queue)) { serve() }
   if not is_served(waiter) { wait_to_be_served(edit connection, waiter, timeout, serve) }
   _ = take place
 

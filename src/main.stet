@@ -20,7 +20,7 @@ data Options is cli.Cli {
 }
 
 fn run_listener(address: net.Address, staff: Staff) {
-  lobby.refresh()
+  lobby.open()
   has_listened = listener.serve(
     address.host,
     address.port,
