@@ -14,6 +14,8 @@ MAX_LINE = 64 << 10
 STAFF = {
     "office": {"submits": True, "supervises": True},
     "ann": {"examines": ["bad_number", "mismatched_totals", "missing_schedule"]},
+    "cy": {"examines": ["mismatched_totals"]},
+    "eli": {"examines": ["missing_schedule"]},
 }
 
 
@@ -52,6 +54,9 @@ class Client:
     def send(self, line):
         self.stream.write(f"{line}\n".encode())
         self.stream.flush()
+        return self.receive()
+
+    def receive(self):
         return self.stream.readline().decode().strip()
 
     def ask(self, line):
@@ -120,6 +125,24 @@ def a_long_blocked_queue_holds_nobody_up():
     assert office.ask("BACKLOG")["all"]["unresolved"] == 20_002
 
 
+def a_long_line_is_served_in_order():
+    office, holder, line = Client("office"), Client("ann"), []
+    faults = {"cy": {}, "eli": {"total": 0, "required": ["C"]}}
+    office.ask(submission("first", "046454286"))
+    case = holder.ask("NEXT")["case"]
+
+    # Each return is for the next examiner in line, though many behind them are cleared for it too.
+    for n, name in enumerate(["eli", "ann", "cy", "ann", "cy"] * 60):
+        office.ask(submission(f"r{n}", "046454286", **faults.get(name, {})))
+        line.append(Client(name))
+        assert line[-1].send("RESOLVE 0\nNEXT") == "ERR not_held"  # This is sent as the wait begins.
+
+    for examiner in line:
+        assert holder.send(f"RESOLVE {case}\nNEXT 0") == "OK" and holder.receive() == "NONE"
+        holder, case = examiner, case + 1
+        assert json.loads(examiner.receive()[3:])["case"] == case
+
+
 def a_full_desk_can_still_be_worked():
     def fill(batch):
         sender = Client("office")
@@ -146,7 +169,7 @@ def a_token_needs_an_entry_in_the_staff_file():
 
 
 for check in [the_longest_lines_are_answered, many_examiners_resolve_each_return_once,
-              a_long_blocked_queue_holds_nobody_up]:
+              a_long_blocked_queue_holds_nobody_up, a_long_line_is_served_in_order]:
     with server():
         check()
 with server(STET_MEMORY="64M"):
