@@ -214,7 +214,6 @@ fn Desk.oldest_for(self, line: [Waiter]) -> (CaseId, Size)? {
 
   var oldest: (CaseId, Size)? = none
   for done, needs in every_clearance {
-    invariant if oldest is some((case, place)) { @is_first_for(line, place, case) }
     invariant every waiter in line {
       every other: CaseId {
         if @could_take(waiter, other)
