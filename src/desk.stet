@@ -15,7 +15,7 @@ pub type SeatId = distinct Int
 // An examiner who has asked for a return. In a line of them, the first has waited longest.
 pub data Waiter { seat: SeatId, cleared: Clearance }
 
-// The line as it stood when a change began. A higher number is a later change.
+// The line as it stood when a change began. Its number goes up when anyone joins or leaves.
 pub data LineCopy { number: Int, waiters: List<Waiter> }
 
 // What a later amendment needs to know. It's kept for every return, even a clean or a resolved one.
@@ -153,7 +153,7 @@ const line_key = 0
 
 // Changes that overlap may run in either order, and an older copy may list someone who has left.
 pub fn Desk.newest_line(edit self, brought: LineCopy) -> List<Waiter> {
-  if @line.get(line_key) is some(known) and known.number > brought.number { return known.waiters }
+  if @line.get(line_key) is some(known) and known.number >= brought.number { return known.waiters }
   @line.put(line_key, brought)
   brought.waiters
 }

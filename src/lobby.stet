@@ -31,6 +31,7 @@ pub shared port Lobby = Room {
 pub type Room {
   seats_given: Int = 0,
   line: List<Waiter> = [],
+  line_version: Int = 0,
   copies_made: Int = 0,
 
   // An examiner waits at their seat's key to be served, and at the key of each queue that they're
@@ -55,14 +56,18 @@ unique type Place { seat: SeatId } cleanup Lobby.leave(seat)
 
 fn Room.join(edit self, waiter: Waiter) -> Place {
   @line.push(waiter)
+  @line_version += 1
   Place { seat: waiter.seat }
 }
 
-fn Room.leave(edit self, seat: SeatId) { @line.retain(waiter => waiter.seat != seat) }
+fn Room.leave(edit self, seat: SeatId) {
+  @line.retain(waiter => waiter.seat != seat)
+  @line_version += 1
+}
 
 fn Room.copy_line(edit self) -> LineCopy {
   @copies_made += 1
-  LineCopy { number: @copies_made, waiters: @line }
+  LineCopy { number: @line_version, waiters: @line }
 }
 
 fn Room.copies_made(self) -> Int { @copies_made }
