@@ -75,8 +75,11 @@ pub Desk is saved_state.Stored {
     kept_links = tx.keeps_rule("a return keeps its taxpayer and its original", links_are_fixed)
     proved require kept_links
 
-    // No taxpayer is held twice, and no amendment is held while its original is unresolved.
     if not tx.skips_proof {
+      // A number is the same taxpayer's for good.
+      proved require after.taxpayers.keeps(before.taxpayers)
+
+      // No taxpayer is held twice, and no amendment is held while its original is unresolved.
       proved require if before.is_valid() { after.is_valid() }
     }
   }
@@ -116,6 +119,17 @@ pub fn Desk.receive(edit self, tax_return: TaxReturn) -> (CaseId, Filing) {
 
   claim if succeeds and tax_return.amends is some(amended) {
     result.1.waits_for == old @receipts.row(amended)?.amendments_wait_for
+  }
+
+  // It's a filing of its own number's taxpayer, and of its first original's.
+  claim if succeeds {
+    filers = result.1.filers
+    @taxpayers.id_of(tax_return.number) == filers.stated
+      and @receipts.row(tax_return.reference)?.first_filer == filers.first
+      and match tax_return.amends {
+        some(amended) => old @receipts.row(amended)?.first_filer == filers.first
+        none => filers.first == filers.stated
+      }
   }
 
   reference = tax_return.reference

@@ -68,7 +68,10 @@ spec fn Desk.passed_nobody_over(self, before: Desk, line: [Waiter]) -> Bool {
 // ## What every change keeps true
 
 spec fn Desk.is_valid(self) -> Bool {
-  @no_taxpayer_is_held_twice() and @holds_are_for_workable_returns() and @knows_only_past_cases()
+  @no_taxpayer_is_held_twice()
+    and @holds_are_for_workable_returns()
+    and @knows_only_past_cases()
+    and @taxpayers.is_one_to_one()
 }
 
 spec fn Desk.no_taxpayer_is_held_twice(self) -> Bool {

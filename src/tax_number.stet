@@ -10,6 +10,11 @@ sealed Hidden
 pub type TaxNumber { characters: Hidden<Text> }
 
 pub fn TaxNumber.new(written: Str) -> TaxNumber {
+  claim result.disclose().bytes == written.bytes.filter(c => c != '-' and c != ' ')
+
+  proof dropping_is_filtering(written.bytes, '-')
+  proof dropping_is_filtering(written.replace("-", "").bytes, ' ')
+  proof two_filters_are_one(written.bytes)
   TaxNumber { characters: Hidden(written.replace("-", "").replace(" ", "")) }
 }
 
@@ -69,6 +74,26 @@ pub proof fn one_typo_is_caught(right: [u8], typed: [u8], at: Size) {
   claim not is_valid_number(typed)
 }
 
+// ## Dropping spaces and hyphens
+
+proof fn dropping_is_filtering(text: [u8], dropped: u8) {
+  decreases text.size
+  claim text.replace([dropped], []) == text.filter(c => c != dropped)
+
+  if text.find_bytes([dropped]) is some(at) {
+    dropping_is_filtering(text[at + 1..], dropped)
+    prove every i in 0..at { not appears_at(text, [dropped], i) and text[i] != dropped }
+    prove text == text[..at] + [dropped] + text[at + 1..]
+    prove text[..at].filter(c => c != dropped) == text[..at]
+  } else {
+    prove every i in 0..text.size { not appears_at(text, [dropped], i) and text[i] != dropped }
+  }
+}
+
+proof fn two_filters_are_one(text: [u8]) {
+  claim text.filter(c => c != '-').filter(c => c != ' ') == text.filter(c => c != '-' and c != ' ')
+}
+
 // ## The register
 
 pub type TaxpayerId = distinct Int
@@ -85,6 +110,11 @@ pub fn Register.new() -> Register { Register {} }
 
 // Returns the id of the taxpayer with this number, and adds them if they're new.
 pub fn Register.enroll(edit self, number: TaxNumber) -> TaxpayerId {
+  claim @id_of(number) == result
+  claim if old @id_of(number) is some(known) { result == known }
+  claim @keeps(old self)
+  claim if (old self).is_one_to_one() { @is_one_to_one() }
+
   characters = number.disclose()
   if @ids.get(characters) is some(known) { return known }
 
@@ -95,5 +125,25 @@ pub fn Register.enroll(edit self, number: TaxNumber) -> TaxpayerId {
 }
 
 pub fn Register.number_of(self, id: TaxpayerId) -> TaxNumber {
+  claim every number: TaxNumber {
+    if @is_one_to_one() and @id_of(number) == id { result.disclose() == number.disclose() }
+  }
+
   TaxNumber { characters: Hidden(@numbers.get(id) else panic("no taxpayer is ever removed")) }
+}
+
+pub spec fn Register.id_of(self, number: TaxNumber) -> TaxpayerId? { @ids.row(number.disclose()) }
+
+// Every number that `before` knew still belongs to the same taxpayer.
+pub spec fn Register.keeps(self, before: Register) -> Bool {
+  every number: Text {
+    if before.ids.row(number) is some(id) { @ids.row(number) == id }
+  }
+}
+
+// No two numbers have the same id.
+pub spec fn Register.is_one_to_one(self) -> Bool {
+  every number: Text {
+    if @ids.row(number) is some(id) { @numbers.row(id) == number }
+  }
 }
