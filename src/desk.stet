@@ -1,12 +1,12 @@
 // The desk's stored state, and the only functions that change it. Nothing here waits.
-part desk_rules
+part desk_history, desk_rules
 
 import server/saved_state
 import server/store
 import ./clearance { Clearance, every_clearance }
 import ./filing { CaseId, Filers, Filing, Outcome, Reference }
 import ./rejection { Rejection }
-import ./tax_number { Register, TaxpayerId }
+import ./tax_number { Register, TaxNumber, TaxpayerId }
 import ./tax_return { TaxReturn }
 
 // One connection. An examiner who connects twice is treated as two examiners.
@@ -81,6 +81,9 @@ pub Desk is saved_state.Stored {
 
       // No taxpayer is held twice, and no amendment is held while its original is unresolved.
       proved require if before.is_valid() { after.is_valid() }
+
+      // The ids and links that those rules rest on are true to the returns as they were submitted.
+      proved require if before.is_valid() { after.follows_history(before) }
     }
   }
 }
@@ -130,6 +133,13 @@ pub fn Desk.receive(edit self, tax_return: TaxReturn) -> (CaseId, Filing) {
         some(amended) => old @receipts.row(amended)?.first_filer == filers.first
         none => filers.first == filers.stated
       }
+  }
+
+  // It also waits for whatever is unresolved further back, even behind a clean amendment.
+  claim every history: History {
+    if succeeds and (old self).is_valid() and (old self).agrees_with(history) {
+      @agrees_with(history.plus(tax_return, result.0))
+    }
   }
 
   reference = tax_return.reference

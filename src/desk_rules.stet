@@ -107,3 +107,16 @@ spec fn Desk.is_past(self, case: CaseId?) -> Bool {
 }
 
 pub proof fn new_desk_is_valid() { claim Desk {}.is_valid() }
+
+// A restart empties the tables that aren't saved.
+pub proof fn restarted_desk_is_valid(desk: Desk, history: History) {
+  require desk.is_valid(), desk.agrees_with(history)
+
+  spec restarted = Desk {
+    taxpayers: desk.taxpayers,
+    receipts: desk.receipts,
+    backlog: desk.backlog,
+  }
+
+  claim restarted.is_valid() and restarted.agrees_with(history)
+}

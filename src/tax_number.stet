@@ -49,6 +49,8 @@ fn has_check_digit(characters: [u8]) -> Bool {
 
 pub spec fn TaxNumber.is_valid(self) -> Bool { is_valid_number(@disclose().bytes) }
 
+pub spec fn TaxNumber.is_same_as(self, other: TaxNumber) -> Bool { @disclose() == other.disclose() }
+
 // The last of nine digits is what the others' sum needs to reach a multiple of ten.
 spec fn is_valid_number(n: [u8]) -> Bool {
   if n.size != 9 or not (every c in n { '0' <= c <= '9' }) { return false }

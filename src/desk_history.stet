@@ -1,0 +1,118 @@
+// Rules 1 and 2 in terms of the returns as they were submitted.
+//
+// The desk keeps only a summary of each return: two taxpayer ids, and one case to wait for. These
+// proofs set it beside the whole history, which exists only here.
+part of desk
+
+pub spec data Submitted {
+  case: CaseId,
+  number: TaxNumber,
+  first_number: TaxNumber,  // that of its first original, or else its own
+  originals: List<CaseId>,  // the return that it amends, what that amends, and so on
+}
+
+pub spec data History { returns: SpecMap<Reference, Submitted> }
+
+spec fn History.plus(self, tax_return: TaxReturn, case: CaseId) -> History {
+  number = tax_return.number
+  added = if tax_return.amends is some(amended) and @returns.get(amended) is some(original) {
+    Submitted {
+      case,
+      number,
+      first_number: original.first_number,
+      originals: original.originals + [original.case],
+    }
+  } else {
+    Submitted { case, number, first_number: number, originals: [] }
+  }
+
+  History { returns: @returns.with_entry(tax_return.reference, added) }
+}
+
+// A new desk agrees with the empty history. `receive` then adds each return to both, and
+// `Desk.rules` shows that no other change can make them disagree.
+spec fn Desk.agrees_with(self, history: History) -> Bool {
+  @receipts_agree_with(history) and @backlog_agrees_with(history)
+}
+
+spec fn Desk.receipts_agree_with(self, history: History) -> Bool {
+  every reference: Reference {
+    match (@receipts.row(reference), history.returns.get(reference)) {
+      (some(receipt), some(submitted)) => {
+        @taxpayers.id_of(submitted.first_number) == receipt.first_filer
+          and @stands_for(receipt.amendments_wait_for, submitted.case, history)
+          and every original in submitted.originals {
+            @stands_for(receipt.amendments_wait_for, original, history)
+          }
+      }
+      (receipt, submitted) => receipt is none and submitted is none
+    }
+  }
+}
+
+spec fn Desk.backlog_agrees_with(self, history: History) -> Bool {
+  every case: CaseId {
+    if @backlog.row(case) is some(filing) {
+      history.returns.get(filing.reference) is some(submitted)
+        and submitted.case == case
+        and @taxpayers.id_of(submitted.number) == filing.filers.stated
+        and @taxpayers.id_of(submitted.first_number) == filing.filers.first
+        and every original in submitted.originals {
+          @stands_for(filing.waits_for, original, history)
+        }
+    }
+  }
+}
+
+// Waiting for `awaited` is enough to wait for `case`. Either that's resolved for good, or `awaited`
+// is still unresolved and is that case or one of its amendments.
+spec fn Desk.stands_for(self, awaited: CaseId?, case: CaseId, history: History) -> Bool {
+  @is_past(case)
+    and if @backlog.row(case) is not none {
+      awaited is some(last)
+        and @backlog.row(last) is some(filing)
+        and history.returns.get(filing.reference) is some(submitted)
+        and (last == case or submitted.originals.has(case))
+    }
+}
+
+pub proof fn new_desk_agrees() {
+  claim Desk {}.agrees_with(History { returns: SpecMap<Reference, Submitted>() })
+}
+
+// A change leaves the history as it was, or adds one return to it.
+spec fn Desk.follows_history(self, before: Desk) -> Bool {
+  every history: History {
+    if before.agrees_with(history) {
+      if @receipts.size() == before.receipts.size() {
+        @agrees_with(history)
+      } else {
+        any tax_return: TaxReturn, case: CaseId { @agrees_with(history.plus(tax_return, case)) }
+      }
+    }
+  }
+}
+
+spec fn Desk.held_return(self, seat: SeatId, history: History) -> Submitted? {
+  hold = try @holds.row(seat)
+  filing = try @backlog.row(hold.case)
+  history.returns.get(filing.reference)
+}
+
+// Rule 2. While a return is held, nothing in the chain of returns that it amends is unresolved.
+pub proof fn originals_come_first(desk: Desk, history: History, seat: SeatId) {
+  require desk.is_valid(), desk.agrees_with(history), desk.holds.row(seat) is not none
+  claim desk.held_return(seat, history) is some(held)
+    and every original in held.originals { desk.backlog.row(original) is none }
+}
+
+// Rule 1. Two held returns have no number in common, counting those of their first originals.
+pub proof fn no_number_is_held_twice(desk: Desk, history: History, seat: SeatId, other: SeatId) {
+  require desk.is_valid(), desk.agrees_with(history), seat != other
+  require desk.holds.row(seat) is not none, desk.holds.row(other) is not none
+  claim desk.held_return(seat, history) is some(a)
+    and desk.held_return(other, history) is some(b)
+    and not a.number.is_same_as(b.number)
+    and not a.number.is_same_as(b.first_number)
+    and not a.first_number.is_same_as(b.first_number)
+}
