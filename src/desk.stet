@@ -75,6 +75,25 @@ pub Desk is saved_state.Stored {
     kept_links = tx.keeps_rule("a return keeps its taxpayer and its original", links_are_fixed)
     proved require kept_links
 
+    needs_are_kept = after.backlog.all_changes(before.backlog, (_, was, now) => {
+      if was is some(earlier) and now is some(later) {
+        later.needs.reasons == earlier.needs.reasons
+          and (later.needs.is_senior or not earlier.needs.is_senior)
+      } else {
+        true
+      }
+    })
+
+    kept_needs = tx.keeps_rule("a return keeps its reasons, and stays escalated", needs_are_kept)
+    proved require kept_needs
+
+    only_new_ones_join = after.backlog.all_changes(before.backlog, (case, was, _) => {
+      was is not none or Int(case) > before.case_count()
+    })
+
+    kept_resolved = tx.keeps_rule("a resolved return stays resolved", only_new_ones_join)
+    proved require kept_resolved
+
     if not tx.skips_proof {
       // A number is the same taxpayer's for good.
       proved require after.taxpayers.keeps(before.taxpayers)
@@ -326,6 +345,10 @@ pub fn Desk.held_by(self, seat: SeatId) -> (CaseId, Filing)? {
 
 // Returns the case that the seat held, which keeps its place in the queue.
 pub fn Desk.release(edit self, seat: SeatId) -> CaseId? {
+  claim result == old @holds.row(seat)?.case and @holds.row(seat) is none
+  claim @keeps_holds_but(old self, seat)
+  claim identical(self, Desk { ..old self, holds: @holds })
+
   hold = try @holds.get(seat)
   @holds.remove(seat)
   hold.case
@@ -333,8 +356,21 @@ pub fn Desk.release(edit self, seat: SeatId) -> CaseId? {
 
 // Only a resolved return leaves the backlog. Any other keeps its place.
 pub fn Desk.finish(edit self, seat: SeatId, case: CaseId, outcome: Outcome) {
-  claim if succeeds {
-    old @holds.row(seat)?.case == case and @holds.row(seat) is none
+  // Its holder can always finish with a return, except by escalating it twice. Nobody else can.
+  spec is_holder = old @holds.row(seat)?.case == case
+  spec is_escalated = old @backlog.row(case)?.needs.is_senior == true
+  claim succeeds == (is_holder and not (outcome is :escalated and is_escalated))
+  claim if succeeds { @holds.row(seat) is none } else { identical(self, old self) }
+  claim @keeps_holds_but(old self, seat)
+
+  // From then on an escalated return needs a senior examiner, and no other return's needs change.
+  claim every other: CaseId {
+    if @backlog.row(other) is some(filing) {
+      old @backlog.row(other) is some(was)
+        and filing.needs.reasons == was.needs.reasons
+        and filing.needs.is_senior
+          == (was.needs.is_senior or (succeeds and other == case and outcome is :escalated))
+    }
   }
 
   claim every other: CaseId {

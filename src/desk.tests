@@ -105,10 +105,10 @@ test "a change that was overtaken serves the newer line" {
   expect desk.newest_line(LineCopy { number: 2, waiters: [waiter] }).is_empty()
 }
 
-// Returns whether the store would save this edit of a desk that has one return, which isn't held.
-fn is_allowed(make_edit: fn(edit Desk, CaseId)) -> Bool {
-  var before = Desk()
-  (case, _) = before.receive(TaxReturn {
+// Returns a desk that has one return, which isn't held.
+fn desk_with_one_return() -> (Desk, CaseId) {
+  var desk = Desk()
+  (case, _) = desk.receive(TaxReturn {
     reference: "a",
     number: TaxNumber(""),
     total: 0,
@@ -117,10 +117,20 @@ fn is_allowed(make_edit: fn(edit Desk, CaseId)) -> Bool {
     attached: [],
   })
 
-  var after = copy before, tx = saved_state.fake_tx("", Moment.epoch())
-  make_edit(edit after, case)
+  (desk, case)
+}
+
+fn would_save(before: Desk, after: Desk) -> Bool {
+  var tx = saved_state.fake_tx("", Moment.epoch())
   saved_state.run_rules(before, after, edit tx)
   tx.broken_rule is none
+}
+
+fn is_allowed(make_edit: fn(edit Desk, CaseId)) -> Bool {
+  (before, case) = desk_with_one_return()
+  var after = copy before
+  make_edit(edit after, case)
+  would_save(before, after)
 }
 
 test "the store refuses to drop a return that nobody holds" {
@@ -135,4 +145,24 @@ test "the store refuses to change a return's taxpayer or its original" {
   })
 
   expect not is_allowed((desk, _) => desk.receipts.remove("a"))
+}
+
+test "the store refuses to change a return's reasons, or to undo its escalation" {
+  expect not is_allowed((desk, case) => {
+    _ = desk.backlog.update(case, it => it.needs.reasons.bad_number = false)
+  })
+
+  (desk, case) = desk_with_one_return()
+  var escalated = copy desk
+  _ = escalated.backlog.update(case, it => it.needs.is_senior = true)
+  expect would_save(desk, escalated)
+  expect not would_save(escalated, desk)
+}
+
+test "the store refuses to bring back a resolved return" {
+  (desk, case) = desk_with_one_return()
+  var resolved = copy desk
+  resolved.backlog.remove(case)
+  expect would_save(Desk(), desk)
+  expect not would_save(resolved, desk)
 }

@@ -65,6 +65,12 @@ spec fn Desk.passed_nobody_over(self, before: Desk, line: [Waiter]) -> Bool {
   }
 }
 
+spec fn Desk.keeps_holds_but(self, before: Desk, seat: SeatId) -> Bool {
+  every other: SeatId {
+    other == seat or @holds.row(other) == before.holds.row(other)
+  }
+}
+
 // ## What every change keeps true
 
 spec fn Desk.is_valid(self) -> Bool {
