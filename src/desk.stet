@@ -1,5 +1,5 @@
 // The desk's stored state, and the only functions that change it. Nothing here waits.
-part desk_history, desk_rules
+part desk_history, desk_rules, desk_serving
 
 import server/saved_state
 import server/store
@@ -306,14 +306,25 @@ pub fn Desk.serve(edit self, line: [Waiter]) -> List<SeatId> {
     every case: CaseId { not @could_take(waiter, case) }
   }
 
-  // Nobody is left waiting while someone behind them is given a return that they're cleared for.
+  // The oldest return goes first, to whoever has waited longest of those who are cleared for it.
+  claim @served_only_the_cleared(old self, line)
   claim @passed_nobody_over(old self, line)
+  claim @passed_no_return_over(old self, line)
+
+  // All that changes is that the seats in the result, which had no return, now hold one.
+  claim @served_just(old self, result)
+  claim @keeps_holds(old self)
+  claim identical(self, Desk { ..old self, holds: @holds })
 
   var served = List<SeatId>()
   spec before = self
   loop {
     invariant if before.is_valid() { @is_valid() }
     invariant identical(self, Desk { ..before, holds: @holds })
+    invariant @keeps_holds(before)
+    invariant @served_just(before, served)
+    invariant @served_only_the_cleared(before, line)
+    invariant @passed_no_return_over_yet(before, line)
     invariant @passed_nobody_over(before, line)
 
     place = @hand_out(line) else break

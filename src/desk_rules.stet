@@ -52,19 +52,6 @@ spec fn Desk.is_first_for(self, line: [Waiter], place: Int, case: CaseId) -> Boo
     and every ahead in 0..place { not @could_take(line[ahead], case) }
 }
 
-// Whoever is cleared for a newly held return, and still has none, is behind its holder in line.
-spec fn Desk.passed_nobody_over(self, before: Desk, line: [Waiter]) -> Bool {
-  every seat: SeatId, place: Int {
-    if 0 <= place < line.size
-        and before.holds.row(seat) is none
-        and @holds.row(seat) is some(hold)
-        and @backlog.row(hold.case) is some(filing)
-        and @waits_for_one(line[place], filing.needs) {
-      line[..place].any(ahead => ahead.seat == seat)
-    }
-  }
-}
-
 spec fn Desk.keeps_holds_but(self, before: Desk, seat: SeatId) -> Bool {
   every other: SeatId {
     other == seat or @holds.row(other) == before.holds.row(other)

@@ -1,0 +1,83 @@
+// Rules 3 and 7 to 9, as what's true of the desk once a line has been served.
+//
+// Returns go out oldest first, so a case number also says when in the serving its turn came.
+part of desk
+
+// The case that the seat has been handed since `before`.
+spec fn Desk.handed_to(self, before: Desk, seat: SeatId) -> CaseId? {
+  hold = try @holds.row(seat)
+  if before.holds.row(seat) == hold { none } else { hold.case }
+}
+
+// The examiner is cleared for the case, and had no return yet when its turn came.
+spec fn Desk.was_waiting_for(self, before: Desk, waiter: Waiter, case: CaseId) -> Bool {
+  @backlog.row(case) is some(filing)
+    and is_cleared_for(waiter.cleared, filing.needs)
+    and (@holds.row(waiter.seat) is none
+      or (@handed_to(before, waiter.seat) is some(own) and own > case))
+}
+
+// When the case's turn was over, its original was unresolved or its taxpayer was held.
+spec fn Desk.was_unavailable(self, before: Desk, case: CaseId) -> Bool {
+  @backlog.row(case) is some(filing)
+    and (@awaits_original(filing) or any seat: SeatId {
+      @holds.row(seat) is some(hold)
+        and share_a_taxpayer(hold.filers, filing.filers)
+        and (@handed_to(before, seat) is not some(handed) or handed <= case)
+    })
+}
+
+// Rule 3. A return goes only to an examiner who is in line, and cleared for it.
+spec fn Desk.served_only_the_cleared(self, before: Desk, line: [Waiter]) -> Bool {
+  every seat: SeatId {
+    if @handed_to(before, seat) is some(case) {
+      @backlog.row(case) is some(filing) and any waiter in line {
+        waiter.seat == seat and is_cleared_for(waiter.cleared, filing.needs)
+      }
+    }
+  }
+}
+
+// Rule 7. Whoever else was waiting for a return is behind its new holder in line.
+spec fn Desk.passed_nobody_over(self, before: Desk, line: [Waiter]) -> Bool {
+  every seat: SeatId, place: Int {
+    if 0 <= place < line.size
+        and @handed_to(before, seat) is some(case)
+        and @was_waiting_for(before, line[place], case) {
+      line[..place].any(ahead => ahead.seat == seat)
+    }
+  }
+}
+
+// Rules 3, 8 and 9. An examiner gets a newer return, or none, only if each older one that they're
+// cleared for was unavailable. A newer return's handout is never what made it so.
+spec fn Desk.passed_no_return_over(self, before: Desk, line: [Waiter]) -> Bool {
+  every waiter in line {
+    every case: CaseId {
+      if @was_waiting_for(before, waiter, case) { @was_unavailable(before, case) }
+    }
+  }
+}
+
+// Partway through, that's true but for the returns that are newer than all that have gone out.
+spec fn Desk.passed_no_return_over_yet(self, before: Desk, line: [Waiter]) -> Bool {
+  every waiter in line {
+    every case: CaseId {
+      if @was_waiting_for(before, waiter, case) and not @was_unavailable(before, case) {
+        every seat: SeatId {
+          if @handed_to(before, seat) is some(handed) { handed < case }
+        }
+      }
+    }
+  }
+}
+
+spec fn Desk.keeps_holds(self, before: Desk) -> Bool {
+  every seat: SeatId {
+    if before.holds.row(seat) is some(hold) { @holds.row(seat) == hold }
+  }
+}
+
+spec fn Desk.served_just(self, before: Desk, seats: [SeatId]) -> Bool {
+  every seat: SeatId { seats.has(seat) == (@handed_to(before, seat) is not none) }
+}
