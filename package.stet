@@ -11,3 +11,6 @@ limits src/main.stet
 
   // The desk's rules are proved for every change, with no exceptions.
   nobody may use saved_state.Tx.skip_proof
+
+  // Those about serving hold for the line that the desk was given, so each change has to bring it.
+  only src/lobby may use saved_state.Database.change, src/desk.Desk.newest_line

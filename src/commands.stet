@@ -36,11 +36,10 @@ fn leave(seat: SeatId, member: Member) {
 }
 
 fn release(seat: SeatId) -> CaseId? {
-  is_stopping = listener.is_stopping()
   lobby.change_desk((desk, tx, line) => {
     tx.allow_when_full()
     released = desk.release(seat)
-    (released, if released is none or is_stopping { [] } else { desk.serve(line) })
+    (released, if released is none or line.is_stopping { [] } else { desk.serve(line.waiters) })
   })
 }
 
@@ -49,8 +48,8 @@ fn change_holds(apply: pure fn(edit Desk) fails Rejection uses nothing) {
   drained = lobby.change_desk((desk, tx, line) => {
     tx.allow_when_full()  // A desk that has no room for new returns still has to be worked.
     apply(edit desk)
-    served = desk.serve(line)
-    (desk.awaited_queues(line), served)
+    served = desk.serve(line.waiters)
+    (desk.awaited_queues(line.waiters), served)
   })
 
   lobby.refresh(drained)
@@ -87,7 +86,8 @@ fn is_allowed(rights: Rights, request: Request) -> Bool {
 fn Session.submit(self, tax_return: TaxReturn) -> Text {
   (case, filing) = lobby.change_desk((desk, _, line) => {
     received = desk.receive(tax_return)
-    (received, if desk.is_wanted(received.0, line) { desk.serve(line) } else { [] })
+    is_wanted = desk.is_wanted(received.0, line.waiters)
+    (received, if is_wanted { desk.serve(line.waiters) } else { [] })
   })
 
   lobby.notice_arrivals()

@@ -16,7 +16,8 @@ pub type SeatId = distinct Int
 pub data Waiter { seat: SeatId, cleared: Clearance }
 
 // The line as it stood when a change began. Its number goes up when anyone joins or leaves.
-pub data LineCopy { number: Int, waiters: List<Waiter> }
+// If the server was stopping, every wait in it was about to end.
+pub data LineCopy { number: Int, waiters: List<Waiter>, is_stopping: Bool = false }
 
 // What a later amendment needs to know. It's kept for every return, even a clean or a resolved one.
 data Receipt { first_filer: TaxpayerId, amendments_wait_for: CaseId? }
@@ -103,6 +104,9 @@ pub Desk is saved_state.Stored {
 
       // The ids and links that those rules rest on are true to the returns as they were submitted.
       proved require if before.is_valid() { after.follows_history(before) }
+
+      // A return is handed out in the change that frees it, and only ever in the right order.
+      proved require if before.is_valid() { after.serves_its_line(before) }
     }
   }
 }
@@ -195,10 +199,19 @@ fn Desk.original_of(self, tax_return: TaxReturn) -> Receipt? {
 const line_key = 0
 
 // Changes that overlap may run in either order, and an older copy may list someone who has left.
-pub fn Desk.newest_line(edit self, brought: LineCopy) -> List<Waiter> {
-  if @line.get(line_key) is some(known) and known.number >= brought.number { return known.waiters }
+pub fn Desk.newest_line(edit self, brought: LineCopy) -> LineCopy {
+  claim @line.row(line_key) == result
+  claim result == brought or old @line.row(line_key) == result
+  claim result.number >= brought.number
+  claim if old @line.row(line_key) is some(known) { result.number >= known.number }
+
+  if @line.get(line_key) is some(known)
+      and (known.number, known.is_stopping) >= (brought.number, brought.is_stopping) {
+    return known
+  }
+
   @line.put(line_key, brought)
-  brought.waiters
+  brought
 }
 
 fn Desk.is_held(self, taxpayer: TaxpayerId) -> Bool {
@@ -315,6 +328,7 @@ pub fn Desk.serve(edit self, line: [Waiter]) -> List<SeatId> {
   claim @served_just(old self, result)
   claim @keeps_holds(old self)
   claim identical(self, Desk { ..old self, holds: @holds })
+  claim if (old self).is_valid() { @is_valid() }
 
   var served = List<SeatId>()
   spec before = self
@@ -388,6 +402,8 @@ pub fn Desk.finish(edit self, seat: SeatId, case: CaseId, outcome: Outcome) {
     is_resolved = succeeds and other == case and outcome is :resolved
     (@backlog.row(other) is none) == (is_resolved or old @backlog.row(other) is none)
   }
+
+  claim if (old self).is_valid() { @is_valid() and @follows_history(old self) }
 
   if @holds.get(seat)?.case != case { fail Rejection.not_held }
   match outcome {

@@ -100,9 +100,17 @@ test "the desk hands out what the model does, and loses no return" {
 test "a change that was overtaken serves the newer line" {
   var desk = Desk()
   waiter = Waiter { seat: SeatId(1), cleared: every_clearance[1] }
-  expect desk.newest_line(LineCopy { number: 1, waiters: [waiter] }) == [waiter]
-  expect desk.newest_line(LineCopy { number: 3, waiters: [] }).is_empty()
-  expect desk.newest_line(LineCopy { number: 2, waiters: [waiter] }).is_empty()
+  expect desk.newest_line(LineCopy { number: 1, waiters: [waiter] }).waiters == [waiter]
+  expect desk.newest_line(LineCopy { number: 3, waiters: [] }).waiters.is_empty()
+  expect desk.newest_line(LineCopy { number: 2, waiters: [waiter] }).waiters.is_empty()
+}
+
+test "the desk learns that the server is stopping, though nobody has left the line" {
+  var desk = Desk()
+  running = LineCopy { number: 1, waiters: [] }
+  expect not desk.newest_line(running).is_stopping
+  expect desk.newest_line(LineCopy { ..running, is_stopping: true }).is_stopping
+  expect desk.newest_line(running).is_stopping
 }
 
 // Returns a desk that has one return, which isn't held.

@@ -81,3 +81,26 @@ spec fn Desk.keeps_holds(self, before: Desk) -> Bool {
 spec fn Desk.served_just(self, before: Desk, seats: [SeatId]) -> Bool {
   every seat: SeatId { seats.has(seat) == (@handed_to(before, seat) is not none) }
 }
+
+// ## What every change does
+
+// Any change that hands a return out serves the whole line by those rules. So does any that gives
+// someone in line a return that they could take, unless the server is stopping.
+spec fn Desk.serves_its_line(self, before: Desk) -> Bool {
+  line = @line.row(line_key) else return @served_just(before, [])
+  if @served_just(before, []) and (line.is_stopping or @freed_nothing(before, line.waiters)) {
+    return true
+  }
+
+  @served_only_the_cleared(before, line.waiters)
+    and @passed_nobody_over(before, line.waiters)
+    and @passed_no_return_over(before, line.waiters)
+}
+
+spec fn Desk.freed_nothing(self, before: Desk, line: [Waiter]) -> Bool {
+  every waiter in line {
+    every case: CaseId {
+      if @could_take(waiter, case) { before.could_take(waiter, case) }
+    }
+  }
+}

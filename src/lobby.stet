@@ -65,9 +65,9 @@ fn Room.leave(edit self, seat: SeatId) {
   @line_version += 1
 }
 
-fn Room.copy_line(edit self) -> LineCopy {
+fn Room.copy_line(edit self, is_stopping: Bool) -> LineCopy {
   @copies_made += 1
-  LineCopy { number: @line_version, waiters: @line }
+  LineCopy { number: @line_version, waiters: @line, is_stopping }
 }
 
 fn Room.copies_made(self) -> Int { @copies_made }
@@ -109,12 +109,12 @@ fn queues_for(cleared: Clearance) -> List<u8> {
 // Makes a change, and wakes the examiners that it served. `apply` is given the line, and returns
 // its own result and their seats.
 pub fn change_desk<T: Copy + Owned>(
-  apply: pure fn(edit Desk, edit Tx, [Waiter]) -> (T, List<SeatId>) fails Rejection uses nothing,
+  apply: pure fn(edit Desk, edit Tx, LineCopy) -> (T, List<SeatId>) fails Rejection uses nothing,
 ) -> T {
-  line = Lobby.copy_line()
+  line = Lobby.copy_line(listener.is_stopping())
   (outcome, served) = database.change(rules.no_caller(), (desk, tx) => {
-    waiting = desk.newest_line(line)
-    apply(edit desk, edit tx, waiting)
+    newest = desk.newest_line(line)
+    apply(edit desk, edit tx, newest)
   })
 
   for seat in served { Lobby.wake(seat) }
