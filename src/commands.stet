@@ -66,6 +66,16 @@ fn log_event(event: LogLine, case: CaseId, member: Member) {
 
 // Returns the reply.
 pub fn Session.run(self, edit connection: listener.Connection, request: Request) -> Text {
+  // A member does only what their rights allow, and only an examiner is shown a number.
+  claim before Session.submit(_, _) { @member.rights.submits }
+  claim before backlog.describe(_) { @member.rights.supervises }
+  claim before handout.describe(_, _, _) { not @member.rights.examines.is_empty() }
+
+  // They wait at their own seat, with their own clearance.
+  claim before Lobby.join(waiter) {
+    waiter.seat == @seat and waiter.cleared == @member.rights.clearance()
+  }
+
   if not is_allowed(@member.rights, request) { fail Rejection.forbidden }
   match request {
     :submit(tax_return) => @submit(tax_return)

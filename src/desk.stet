@@ -243,9 +243,15 @@ fn Desk.oldest_in_queue(self, needs: Clearance) -> CaseId? {
   none
 }
 
-pub fn Desk.has_eligible(self, needs: Clearance) -> Bool { @oldest_in_queue(needs) is not none }
+pub fn Desk.has_eligible(self, needs: Clearance) -> Bool {
+  claim result == any case: CaseId { @is_queued(case, needs) }
+
+  @oldest_in_queue(needs) is not none
+}
 
 pub fn Desk.needs_if_eligible(self, case: CaseId) -> Clearance? {
+  claim every needs: Clearance { (result == needs) == @is_queued(case, needs) }
+
   filing = try @backlog.get(case)
   if @is_eligible(filing) { filing.needs } else { none }
 }
@@ -315,9 +321,7 @@ fn Desk.hand_out(edit self, line: [Waiter]) -> Size? {
 // Hands out returns until nobody in line can take one. Returns the seats that were served.
 pub fn Desk.serve(edit self, line: [Waiter]) -> List<SeatId> {
   // Nobody is left waiting while there's an eligible return that they're cleared for.
-  claim every waiter in line {
-    every case: CaseId { not @could_take(waiter, case) }
-  }
+  claim @leaves_nobody_waiting(line)
 
   // The oldest return goes first, to whoever has waited longest of those who are cleared for it.
   claim @served_only_the_cleared(old self, line)
@@ -348,9 +352,14 @@ pub fn Desk.serve(edit self, line: [Waiter]) -> List<SeatId> {
   served
 }
 
-// Returns the queues that someone in line is still waiting on. After `serve`, none of them has an
-// eligible return.
+// Returns the queues that someone in line is still waiting on. Call it after `serve`, so that none
+// of them has an eligible return.
 pub fn Desk.awaited_queues(self, line: [Waiter]) -> List<Clearance> {
+  proved require @leaves_nobody_waiting(line)
+  claim every needs in result {
+    every case: CaseId { not @is_queued(case, needs) }
+  }
+
   every_clearance.filter(needs => @first_cleared(line, needs) is not none)
 }
 

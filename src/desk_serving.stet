@@ -72,6 +72,12 @@ spec fn Desk.passed_no_return_over_yet(self, before: Desk, line: [Waiter]) -> Bo
   }
 }
 
+spec fn Desk.leaves_nobody_waiting(self, line: [Waiter]) -> Bool {
+  every waiter in line {
+    every case: CaseId { not @could_take(waiter, case) }
+  }
+}
+
 spec fn Desk.keeps_holds(self, before: Desk) -> Bool {
   every seat: SeatId {
     if before.holds.row(seat) is some(hold) { @holds.row(seat) == hold }

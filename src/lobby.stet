@@ -43,10 +43,16 @@ pub type Room {
   ready_queues: List<Bool> = List.filled(every_clearance.size, false),
   cases_seen: Size = 0,  // How many returns `ready_queues` takes into account.
 }
+  // The desk tells copies of the line apart by their numbers alone.
+  claim every method {
+    @line_version >= old @line_version and (@line_version > old @line_version or @line == old @line)
+  }
 
 pub fn Room.new() -> Room { Room {} }
 
 fn Room.new_seat(edit self) -> SeatId {
+  claim Int(result) == @seats_given and @seats_given > old @seats_given
+
   @seats_given += 1
   SeatId(@seats_given)
 }
@@ -55,17 +61,23 @@ fn Room.new_seat(edit self) -> SeatId {
 unique type Place { seat: SeatId } cleanup Lobby.leave(seat)
 
 fn Room.join(edit self, waiter: Waiter) -> Place {
+  claim @line == old @line + [waiter] and result.seat == waiter.seat
+
   @line.push(waiter)
   @line_version += 1
   Place { seat: waiter.seat }
 }
 
 fn Room.leave(edit self, seat: SeatId) {
+  claim @line == (old @line).filter(waiter => waiter.seat != seat)
+
   @line.retain(waiter => waiter.seat != seat)
   @line_version += 1
 }
 
 fn Room.copy_line(edit self, is_stopping: Bool) -> LineCopy {
+  claim result.waiters == @line and result.number == @line_version
+
   @copies_made += 1
   LineCopy { number: @line_version, waiters: @line, is_stopping }
 }

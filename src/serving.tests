@@ -3,7 +3,7 @@
 // Ann and Bo are cleared for every reason, Cy only for totals, and Eli only for schedules.
 import sim
 import tasks
-import server/scenarios { checkpoint, close, send_sigterm, set_disk_fault, wait }
+import server/scenarios { checkpoint, close, send_sigterm, set_disk_fault, wait, write_bytes }
 import ./model { Model, ModelExaminer }
 import ./reasons { Reason }
 import ./scenes { case_in, next_case, receive, reconnect, send, sign_in, start_waiting, submit }
@@ -190,6 +190,65 @@ test "whatever fails, an examiner who is told that there's no return isn't holdi
       expect ["NONE", "ERR down", ""].has(reply)
       reconnect(["ann"])
       expect next_case("ann") is some(1 | 2)
+    }
+  })
+}
+
+test "a waiting examiner is told of a return whose submitter was stopped while it was being saved" {
+  with_server(() => {
+    sign_in(["office", "ann"])
+    start_waiting(["ann"])
+    line = scenes.submission("a", taxpayers[0], [:mismatched_totals])
+    expect simulate(replay: "task_panic(Disk.sync_yielding, 1)", () => send("office", line)) == ""
+    wait(2s)
+    expect handed_to("ann") == 1
+  })
+}
+
+// Only the lookout can serve this examiner, since the change began before they joined the line.
+test "an examiner who joins the line while a return is being saved or freed is handed it" {
+  with_server(() => {
+    sign_in(["office", "ann", "bo"])
+    submit("a", taxpayers[0], [:mismatched_totals])
+    expect next_case("ann") == 1
+
+    set_disk_fault(:slow(10s))
+    another = scenes.submission("b", taxpayers[1], [:mismatched_totals])
+    amendment = scenes.submission("a2", taxpayers[0], [:mismatched_totals], amends: "a")
+    if each(false, true) {
+      expect send("office", another) == ""
+    } else {
+      expect send("office", amendment) == ""
+      expect send("ann", "RESOLVE 1") == ""
+    }
+
+    start_waiting(["bo"])
+    wait(20s)
+    expect handed_to("bo") == 2
+  })
+}
+
+test "whatever fails, an examiner who joins the line is handed the return or loses their place" {
+  with_server(() => {
+    sign_in(["office", "ann"])
+    line = scenes.submission("a", taxpayers[0], [:mismatched_totals])
+    more = scenes.submission("b", taxpayers[1], [])
+    (_, first_reply) = simulate(() => {
+      tasks.all(() => send("office", "{line}\n{more}"), () => send("ann", "NEXT"))
+    })
+
+    wait(1m)
+    reconnect(["office"])
+    sign_in(["bo"])
+    _ = send("office", line)
+
+    // This isn't answered while she's still waiting.
+    later = write_bytes("ann", "BACKLOG\n", 5s)
+    if later.is_closed() {
+      expect next_case("bo") == 1
+    } else {
+      expect case_in("{first_reply}\n{later.bytes().utf8_lossy()}".trim().lines()[0]) == 1
+      expect next_case("bo") is none
     }
   })
 }

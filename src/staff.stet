@@ -19,6 +19,11 @@ pub data Rights is Json {
 pub fn Rights.is_examiner(self) -> Bool { not @examines.is_empty() }
 
 pub fn Rights.clearance(self) -> Clearance {
+  claim result.is_senior == @senior
+  claim result.reasons.bad_number == @examines.has(:bad_number)
+  claim result.reasons.mismatched_totals == @examines.has(:mismatched_totals)
+  claim result.reasons.missing_schedule == @examines.has(:missing_schedule)
+
   Clearance { reasons: Reasons.of(@examines), is_senior: @senior }
 }
 
