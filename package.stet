@@ -8,6 +8,12 @@ limits src/main.stet
 
   // An identification number is shown only to the examiner who is handed its return.
   only src/handout, src/tax_number may use src/tax_number.TaxNumber.disclose
+  only src/handout may use src/tax_number.Register.number_of
+  only src/commands may use src/handout.stet
+
+  // The modules that handle a return can't put text in the log. Main and staff report on startup.
+  only src/event_log, src/main may use Log except LogLine
+  only src/event_log, src/main, src/staff may use LogLine
 
   // The desk's rules are proved for every change, with no exceptions.
   nobody may use saved_state.Tx.skip_proof

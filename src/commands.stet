@@ -1,10 +1,10 @@
 // Carries out a signed-in member's requests. Each returns only once its change is safely on disk.
 import json
-import logging
 import tasks
 import server/listener
 import ./backlog
 import ./desk { database, Desk, SeatId, Waiter }
+import ./event_log { Event }
 import ./filing { CaseId, Filing, Outcome }
 import ./handout
 import ./lobby { Lobby }
@@ -27,7 +27,7 @@ fn leave(seat: SeatId, member: Member) {
       if tasks.sleep(1s) is :woke { continue } else { return }
     }
 
-    if released is some(case) { log_event("returned on disconnect", case, member) }
+    if released is some(case) { event_log.record(:abandoned, case, member) }
 
     // Even with nothing to release, the session may have been stopped before its last refresh.
     if not listener.is_stopping() { lobby.refresh() }
@@ -59,11 +59,6 @@ fn serve_line() {
   change_holds(_ => {}) catch Rejection(_) { panic("serving refuses nothing") }
 }
 
-// A return is logged by its case number alone, since the office's reference may contain anything.
-fn log_event(event: LogLine, case: CaseId, member: Member) {
-  logging.log(:info, event, [("by", "{member.name}")], [("case", Int(case))])
-}
-
 // Returns the reply.
 pub fn Session.run(self, edit connection: listener.Connection, request: Request) -> Text {
   // A member does only what their rights allow, and only an examiner is shown a number.
@@ -71,7 +66,8 @@ pub fn Session.run(self, edit connection: listener.Connection, request: Request)
   claim before backlog.describe(_) { @member.rights.supervises }
   claim before handout.describe(_, _, _) { not @member.rights.examines.is_empty() }
 
-  // They wait at their own seat, with their own clearance.
+  // They're logged under their own name, and wait at their own seat with their own clearance.
+  claim before event_log.record(_, _, by) { by.name == @member.name }
   claim before Lobby.join(waiter) {
     waiter.seat == @seat and waiter.cleared == @member.rights.clearance()
   }
@@ -101,7 +97,7 @@ fn Session.submit(self, tax_return: TaxReturn) -> Text {
   })
 
   lobby.notice_arrivals()
-  log_event(if filing.is_flagged() { "flagged" } else { "passed validation" }, case, @member)
+  event_log.record(if filing.is_flagged() { :flagged } else { :passed }, case, @member)
   "OK {json.object().put("case", Int(case)).put("reasons", filing.needs.reasons.list()).finish()}"
 }
 
@@ -112,18 +108,21 @@ fn Session.next(self, edit connection: listener.Connection, timeout: Duration) -
 
   state = database.state()
   (case, filing) = state.held_by(@seat) else return "NONE"
-  log_event("handed out", case, @member)
+  event_log.record(:handed_out, case, @member)
   "OK {handout.describe(case, filing, state.taxpayers)}"
 }
 
 fn Session.finish(self, case: CaseId, outcome: Outcome) -> Text {
+  // Until the desk has accepted it, the case might be an identification number.
+  claim before event_log.record(_, _, _) { change_holds returned _ }
+
   change_holds(desk => desk.finish(@seat, case, outcome))
-  event: LogLine = match outcome {
-    :resolved => "resolved"
-    :escalated => "escalated"
-    :handed_back => "handed back"
+  event: Event = match outcome {
+    :resolved => :resolved
+    :escalated => :escalated
+    :handed_back => :handed_back
   }
 
-  log_event(event, case, @member)
+  event_log.record(event, case, @member)
   "OK"
 }

@@ -1,10 +1,10 @@
 // Handles one connection: it signs a member in, and then answers each line.
 import error
-import logging
 import net
 import tasks
 import server/listener
 import ./commands { Session }
+import ./event_log
 import ./protocol
 import ./rejection { Rejection }
 import ./staff { Staff }
@@ -25,7 +25,7 @@ pub fn handle_connection(edit connection: listener.Connection, staff: Staff) {
   connection.mark_idle()
   line = connection.read_line(max_login_size)
   member = staff.sign_in(connection.socket, protocol.parse_login(line)) catch reason {
-    logging.warn("sign-in refused", [("reason", "{reason.name}")])
+    event_log.record_refused_sign_in(reason)
     return connection.send("ERR {reason.name}\n")
   }
 
@@ -45,7 +45,7 @@ fn answer_requests(edit connection: listener.Connection, session: Session) {
         Rejection(reason) => "ERR {reason.name}"
         listener.EndReason(reason) => fail reason
         error.Error(failure) => {
-          logging.error("can't save a change", [("cause", "{failure}")])
+          event_log.record_failed_change(failure)
           connection.send("ERR down\n")
           return connection.flush()  // Dropping the session may wait until the disk works again.
         }
