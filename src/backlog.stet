@@ -7,21 +7,41 @@ import ./reasons { Reason }
 // The held and escalated returns are among the unresolved ones.
 data Counts is Json { unresolved: Int, held: Int, escalated: Int }
 
+pub data Queue { needs: Clearance, unresolved: Int }
+
+// All that the report is made from.
+pub data Tally { queues: List<Queue>, held: List<Clearance> }
+
+pub fn tally(desk: Desk) -> Tally {
+  claim result.queues.size == every_clearance.size
+  claim every at, queue in result.queues {
+    queue.needs == every_clearance[at] and queue.unresolved == desk.queue_size(queue.needs)
+  }
+
+  var queues = List<Queue>()
+  for needs in every_clearance {
+    queues.push(Queue { needs, unresolved: desk.count_unresolved(needs) })
+  }
+
+  Tally { queues, held: desk.held_needs() }
+}
+
 // A return with several reasons counts under each, but only once under "all".
-pub fn describe(desk: Desk) -> Text {
-  var report = json.object().put("all", count(desk, every_clearance))
+pub fn describe(counted: Tally) -> Text {
+  Tally { queues, held } = counted
+  var report = json.object().put("all", count(queues, held))
   for reason in Reason.all {
-    queues = every_clearance.filter(needs => needs.reasons.has(reason))
-    report = report.put(reason.name, count(desk, queues))
+    with_reason = queues.filter(queue => queue.needs.reasons.has(reason))
+    report = report.put(reason.name, count(with_reason, held))
   }
 
   report.finish()
 }
 
-fn count(desk: Desk, queues: [Clearance]) -> Counts {
+fn count(queues: [Queue], held: [Clearance]) -> Counts {
   Counts {
-    unresolved: queues.sum(needs => desk.count_unresolved(needs)),
-    held: desk.held_needs().count(needs => queues.has(needs)),
-    escalated: queues.filter(needs => needs.is_senior).sum(needs => desk.count_unresolved(needs)),
+    unresolved: queues.sum(queue => queue.unresolved),
+    held: held.count(needs => queues.any(queue => queue.needs == needs)),
+    escalated: queues.filter(queue => queue.needs.is_senior).sum(queue => queue.unresolved),
   }
 }

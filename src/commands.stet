@@ -77,7 +77,7 @@ pub fn Session.run(self, edit connection: listener.Connection, request: Request)
     :submit(tax_return) => @submit(tax_return)
     :next(timeout) => @next(edit connection, timeout)
     :finish(case, outcome) => @finish(case, outcome)
-    :backlog => "OK {backlog.describe(database.state())}"
+    :backlog => "OK {backlog.describe(backlog.tally(database.state()))}"
   }
 }
 

@@ -1,8 +1,9 @@
 // The desk's stored state, and the only functions that change it. Nothing here waits.
-part desk_history, desk_rules, desk_serving
+part desk_history, desk_privacy, desk_rules, desk_serving
 
 import server/saved_state
 import server/store
+import ./backlog
 import ./clearance { Clearance, every_clearance }
 import ./filing { CaseId, Filers, Filing, Outcome, Reference }
 import ./rejection { Rejection }
@@ -434,10 +435,15 @@ pub fn Desk.finish(edit self, seat: SeatId, case: CaseId, outcome: Outcome) {
 pub fn Desk.case_count(self) -> Size { @receipts.size() }
 
 pub fn Desk.count_unresolved(self, needs: Clearance) -> Int {
+  claim result == @queue_size(needs)
+
   @backlog.count_by(it => it.queue, needs)
 }
 
 // Returns what each held return needs.
 pub fn Desk.held_needs(self) -> List<Clearance> {
+  claim result.size == @holds.entries().size
+  claim every at, needs in result { @backlog.row(@holds.entries()[at].1.case)?.needs == needs }
+
   @holds.all().values().map(hold => @unresolved_filing(hold.case).needs)
 }

@@ -58,6 +58,11 @@ spec fn Desk.keeps_holds_but(self, before: Desk, seat: SeatId) -> Bool {
   }
 }
 
+// The store stops counting at a size that no memory could hold.
+pub spec fn Desk.queue_size(self, needs: Clearance) -> Int {
+  min(@backlog.rows_with(it => it.queue, needs).size(), 1 << 50)
+}
+
 // ## What every change keeps true
 
 spec fn Desk.is_valid(self) -> Bool {

@@ -113,7 +113,7 @@ pub fn Register.new() -> Register { Register {} }
 // Returns the id of the taxpayer with this number, and adds them if they're new.
 pub fn Register.enroll(edit self, number: TaxNumber) -> TaxpayerId {
   claim @id_of(number) == result
-  claim if old @id_of(number) is some(known) { result == known }
+  claim result == (old self).id_for(number)
   claim @keeps(old self)
   claim if (old self).is_one_to_one() { @is_one_to_one() }
 
@@ -135,6 +135,11 @@ pub fn Register.number_of(self, id: TaxpayerId) -> TaxNumber {
 }
 
 pub spec fn Register.id_of(self, number: TaxNumber) -> TaxpayerId? { @ids.row(number.disclose()) }
+
+// A new number gets the next id, whatever its digits are.
+pub spec fn Register.id_for(self, number: TaxNumber) -> TaxpayerId {
+  @id_of(number) else TaxpayerId(@numbers.size() + 1)
+}
 
 // Every number that `before` knew still belongs to the same taxpayer.
 pub spec fn Register.keeps(self, before: Register) -> Bool {

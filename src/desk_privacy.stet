@@ -1,0 +1,55 @@
+// Rule 6. The backlog and the log depend on a number only through whether it passes the check, and
+// which other returns have the same one. Nothing calls these functions: they're here to be proved.
+part of desk
+
+// The backlog is the same whatever numbers the register holds, and whatever the receipts say.
+pub proof fn backlog_ignores_numbers(desk: Desk, other: Desk) {
+  claim backlog.tally(desk)
+    == backlog.tally(Desk { ..desk, taxpayers: other.taxpayers, receipts: other.receipts })
+}
+
+// Nor does it depend on a return's references, which may contain a number, or on whose it is.
+pub fn backlog_ignores_references(edit desk: Desk, case: CaseId, other: Filing) -> Bool
+    fails nothing {
+  claim result
+
+  filing = desk.backlog.get(case) else return true
+  before = backlog.tally(desk)
+  desk.backlog.put(case, Filing { ..other, needs: filing.needs })
+  after = backlog.tally(desk)
+  prove after.queues == before.queues
+  prove after.held == before.held
+  after == before
+}
+
+type Reply = received(CaseId, Filing) | refused(Rejection)
+
+fn Desk.reply_to(edit self, tax_return: TaxReturn) -> Reply {
+  (case, filing) = @receive(tax_return) catch reason { return :refused(reason) }
+  :received(case, filing)
+}
+
+// Two desks differ only in their numbers. Each receives the same return, but with a number of its
+// own that stands for the same taxpayer. They reply alike, and still differ only in their numbers.
+pub fn receiving_ignores_digits(
+  edit desk: Desk,
+  take tax_return: TaxReturn,
+  take other_register: Register,
+  take other_number: TaxNumber,
+) -> ProofOnly<Bool> fails nothing {
+  claim result
+
+  spec are_alike = tax_return.number.is_valid() == other_number.is_valid()
+    and desk.taxpayers.id_for(tax_return.number) == other_register.id_for(other_number)
+
+  var twin = Desk { ..copy desk, taxpayers: other_register }
+  reply = desk.reply_to(tax_return)
+
+  // allow(lost-edit): the twin is only compared.
+  other_reply = twin.reply_to(TaxReturn { ..tax_return, number: other_number })
+  proof_only(
+    if are_alike {
+      reply == other_reply and identical(desk, Desk { ..twin, taxpayers: desk.taxpayers })
+    }
+  )
+}
