@@ -51,7 +51,9 @@ test "an amendment with a mistyped number is flagged, and is still its taxpayer'
       == `OK {"case":2,"reasons":["bad_number"]}`
     submit("2026", "046454286", [:mismatched_totals])
 
-    expect next_case("ann") == 2
+    expect send("ann", "NEXT")
+      == `OK {"case":2,"reference":"2025x","number":"046454287",`
+        + `"reasons":["bad_number"],"amends":"2025"}`
     expect next_case("bo") is none
   })
 }

@@ -129,6 +129,13 @@ pub fn Desk.receive(edit self, tax_return: TaxReturn) -> (CaseId, Filing) {
   spec lacks_original = tax_return.amends is some(amended) and old @receipts.row(amended) is none
   claim fails == (is_repeat or lacks_original)
 
+  // Case numbers go up in the order that returns are received, and nobody's hold is disturbed.
+  claim if succeeds {
+    Int(result.0) == @receipts.size() == old @receipts.size() + 1
+  }
+
+  claim identical(@holds, old @holds)
+
   // A bad number is always flagged, and a good one is never flagged for that reason.
   claim if succeeds {
     result.1.needs.reasons.bad_number == not tax_return.number.is_valid()

@@ -1,6 +1,7 @@
 // Compares the desk with the slow model, and tries the store's rules on changes that break them.
+import json
 import sim
-import ./model { Model, ModelExaminer }
+import ./model { Model, ModelExaminer, ModelReturn }
 import ./reasons { Reason, Reasons }
 import ./tax_number { TaxNumber }
 
@@ -76,6 +77,21 @@ fn end_hold_in_any_way(edit desk: Desk, edit model: Model, seat: Int, at: Int) {
   held.holder = none
 }
 
+fn expect_counts(counts: json.Node, unresolved: [ModelReturn]) {
+  expect counts.at("unresolved").int() == unresolved.size
+  expect counts.at("held").int() == unresolved.count(each => each.holder is not none)
+  expect counts.at("escalated").int() == unresolved.count(each => each.is_escalated)
+}
+
+fn expect_backlog(desk: Desk, model: Model) {
+  report = json.parse(backlog.describe(backlog.tally(desk)))
+  unresolved = model.returns.filter(each => each.is_open())
+  expect_counts(report.at("all"), unresolved)
+  for reason in Reason.all {
+    expect_counts(report.at(reason.name), unresolved.filter(each => each.faults.has(reason)))
+  }
+}
+
 test "the desk hands out what the model does, and loses no return" {
   simulate(() => {
     var desk = Desk(), model = Model {}
@@ -94,6 +110,8 @@ test "the desk hands out what the model does, and loses no return" {
       expect every_clearance.sum(needs => desk.count_unresolved(needs))
         == model.returns.count(each => each.is_open())
     }
+
+    expect_backlog(desk, model)
   })
 }
 
