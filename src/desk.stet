@@ -346,7 +346,6 @@ pub fn Desk.serve(edit self, line: [Waiter]) -> List<SeatId> {
   spec before = self
   loop {
     invariant if before.is_valid() { @is_valid() }
-    invariant identical(self, Desk { ..before, holds: @holds })
     invariant @keeps_holds(before)
     invariant @served_just(before, served)
     invariant @served_only_the_cleared(before, line)

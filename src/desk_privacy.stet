@@ -18,7 +18,6 @@ pub fn backlog_ignores_references(edit desk: Desk, case: CaseId, other: Filing) 
   desk.backlog.put(case, Filing { ..other, needs: filing.needs })
   after = backlog.tally(desk)
   prove after.queues == before.queues
-  prove after.held == before.held
   after == before
 }
 

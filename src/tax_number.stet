@@ -84,11 +84,7 @@ proof fn dropping_is_filtering(text: [u8], dropped: u8) {
 
   if text.find_bytes([dropped]) is some(at) {
     dropping_is_filtering(text[at + 1..], dropped)
-    prove every i in 0..at { not appears_at(text, [dropped], i) and text[i] != dropped }
-    prove text == text[..at] + [dropped] + text[at + 1..]
     prove text[..at].filter(c => c != dropped) == text[..at]
-  } else {
-    prove every i in 0..text.size { not appears_at(text, [dropped], i) and text[i] != dropped }
   }
 }
 
