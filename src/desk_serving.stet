@@ -90,10 +90,10 @@ spec fn Desk.served_just(self, before: Desk, seats: [SeatId]) -> Bool {
 
 // ## What every change does
 
-// Any change that hands a return out serves the whole line by those rules. So does any that gives
-// someone in line a return that they could take, unless the server is stopping.
+// Every change has a line. One that hands a return out serves all of it by those rules. So does one
+// that frees or adds a return that someone in it could take, unless the server is stopping.
 spec fn Desk.serves_its_line(self, before: Desk) -> Bool {
-  line = @line.row(line_key) else return @served_just(before, [])
+  line = @line.row(line_key) else return false
   if @served_just(before, []) and (line.is_stopping or @freed_nothing(before, line.waiters)) {
     return true
   }

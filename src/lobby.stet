@@ -43,7 +43,10 @@ pub type Room {
   ready_queues: List<Bool> = List.filled(every_clearance.size, false),
   cases_seen: Size = 0,  // How many returns `ready_queues` takes into account.
 }
-  // The desk tells copies of the line apart by their numbers alone.
+  // No seat is given twice.
+  claim every method { @seats_given >= old @seats_given }
+
+  // The desk goes by a copy's number to tell whether the line has changed.
   claim every method {
     @line_version >= old @line_version and (@line_version > old @line_version or @line == old @line)
   }
