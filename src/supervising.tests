@@ -1,7 +1,8 @@
 // What the backlog and the log show, tested on the real main.
 import json
 import server/scenarios { checkpoint, close, send_sigterm, set_disk_fault, wait }
-import ./scenes { next_case, send, sign_in, submission, submit, taxpayers, with_server }
+import ./scenes { next_case, send, sign_in, start_waiting, submission, submit, taxpayers }
+import ./scenes { with_server }
 
 with scenarios
 
@@ -60,6 +61,26 @@ test "each handout, resolution and return to the queue is logged" {
       "2 handed out dee",
       "2 returned on disconnect dee",
     ]
+  })
+}
+
+test "a handout is logged after the handback that freed it, though they're saved together" {
+  with_server(() => {
+    sign_in(["office", "ann", "bo", "cy"])
+    submit("a", taxpayers[0], [:mismatched_totals])
+    submit("b", taxpayers[1], [:mismatched_totals])
+    expect next_case("ann") == 1
+
+    // Cy takes case 2, so Bo's own change finds nothing. Ann's then serves him.
+    since = checkpoint()
+    set_disk_fault(:slow(10s))
+    expect send("office", submission("clean", taxpayers[2], [])) == ""
+    start_waiting(["cy", "bo"])
+    expect send("ann", "HANDBACK 1") == ""
+    wait(10s)
+
+    expect events_in(since.log_lines()).filter(event => event.starts_with("1 "))
+      == ["1 handed back ann", "1 handed out bo"]
   })
 }
 
