@@ -58,7 +58,7 @@ fn Model.numbers(self, at: Int) -> List<Text> {
   [@returns[at].number, (@originals(at).last() else @returns[at]).number]
 }
 
-fn Model.is_eligible(self, at: Int) -> Bool {
+pub fn Model.is_eligible(self, at: Int) -> Bool {
   for other, held in @returns {
     if held.holder is not none and @numbers(other).any(number => @numbers(at).has(number)) {
       return false
