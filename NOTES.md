@@ -31,7 +31,7 @@ None.
 - A return that nobody is cleared for stays in the backlog. One that has been escalated can't be escalated again.
 - A reference has 1 to 64 bytes, and a number at most 64. A return with a longer one, or with an unknown field, is refused as malformed.
 - The backlog counts a return under each of its reasons, and once under "all".
-- The log names a return only by its case number, since a reference may contain an identification number. A line is written after its change, so a crash or a disk failure can leave a change without one, and the holds that a crash ends aren't logged. An examiner who disconnects before they're told of a return has its return to the queue logged, but no handout.
+- The log names a return only by its case number, since a reference may contain an identification number. Changes are logged in the order that they were made, and a handout after whatever freed its return. A line is written after its change, so a crash or a disk failure can leave a change without one, and the holds that a crash ends aren't logged. An examiner who disconnects before they're told of a return has its return to the queue logged, but no handout.
 - When memory is full, new returns are refused, but examiners can go on working.
 - A refused sign-in, or a line that isn't a command, closes the connection.
 - Tokens and the staff file are read only at startup. The server won't start if a token's name isn't in the file.

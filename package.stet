@@ -15,6 +15,9 @@ limits src/main.stet
   only src/event_log, src/main may use Log except LogLine
   only src/event_log, src/main, src/staff may use LogLine
 
+  // Events reach the log in the order of their changes.
+  only src/lobby may use src/event_log.record
+
   // The desk's rules are proved for every change, with no exceptions.
   nobody may use saved_state.Tx.skip_proof
 

@@ -4,7 +4,7 @@ import tasks
 import server/listener
 import ./backlog
 import ./desk { database, Desk, SeatId, Waiter }
-import ./event_log { Event }
+import ./event_log { Entry, Event }
 import ./filing { CaseId, Filing, Outcome }
 import ./handout
 import ./lobby { Lobby }
@@ -23,11 +23,9 @@ pub fn Session.new(member: Member) -> Session { Session { seat: Lobby.new_seat()
 fn leave(seat: SeatId, member: Member) {
   if not member.rights.is_examiner() { return }
   loop {
-    released = release(seat) catch _ {
+    release(seat, member) catch _ {
       if tasks.sleep(1s) is :woke { continue } else { return }
     }
-
-    if released is some(case) { event_log.record(:abandoned, case, member) }
 
     // Even with nothing to release, the session may have been stopped before its last refresh.
     if not listener.is_stopping() { lobby.refresh() }
@@ -35,11 +33,12 @@ fn leave(seat: SeatId, member: Member) {
   }
 }
 
-fn release(seat: SeatId) -> CaseId? {
+fn release(seat: SeatId, member: Member) {
   lobby.change_desk((desk, tx, line) => {
     tx.allow_when_full()
-    released = desk.release(seat)
-    (released, if released is none or line.is_stopping { [] } else { desk.serve(line.waiters) })
+    case = desk.release(seat) else return ((), [])
+    desk.note(Entry { event: :abandoned, case, by: member })
+    ((), if line.is_stopping { [] } else { desk.serve(line.waiters) })
   })
 }
 
@@ -67,7 +66,8 @@ pub fn Session.run(self, edit connection: listener.Connection, request: Request)
   claim before handout.describe(_, _, _) { not @member.rights.examines.is_empty() }
 
   // They're logged under their own name, and wait at their own seat with their own clearance.
-  claim before event_log.record(_, _, by) { by.name == @member.name }
+  claim before Desk.note(_, entry) { entry.by.name == @member.name }
+  claim before lobby.log_handout(_, by) { by.name == @member.name }
   claim before Lobby.join(waiter) {
     waiter.seat == @seat and waiter.cleared == @member.rights.clearance()
   }
@@ -92,12 +92,13 @@ fn is_allowed(rights: Rights, request: Request) -> Bool {
 fn Session.submit(self, tax_return: TaxReturn) -> Text {
   (case, filing) = lobby.change_desk((desk, _, line) => {
     received = desk.receive(tax_return)
+    event: Event = if received.1.is_flagged() { :flagged } else { :passed }
+    desk.note(Entry { event, case: received.0, by: @member })
     is_wanted = desk.is_wanted(received.0, line.waiters)
     (received, if is_wanted { desk.serve(line.waiters) } else { [] })
   })
 
   lobby.notice_arrivals()
-  event_log.record(if filing.is_flagged() { :flagged } else { :passed }, case, @member)
   "OK {json.object().put("case", Int(case)).put("reasons", filing.needs.reasons.list()).finish()}"
 }
 
@@ -108,21 +109,25 @@ fn Session.next(self, edit connection: listener.Connection, timeout: Duration) -
 
   state = database.state()
   (case, filing) = state.held_by(@seat) else return "NONE"
-  event_log.record(:handed_out, case, @member)
+  lobby.log_handout(case, @member)
   "OK {handout.describe(case, filing, state.taxpayers)}"
 }
 
 fn Session.finish(self, case: CaseId, outcome: Outcome) -> Text {
   // Until the desk has accepted it, the case might be an identification number.
-  claim before event_log.record(_, _, _) { change_holds returned _ }
+  claim before Desk.note(_, entry) { Desk.finish(case: entry.case) returned _ }
+  claim before Desk.note(_, entry) { entry.by.name == @member.name }
 
-  change_holds(desk => desk.finish(@seat, case, outcome))
   event: Event = match outcome {
     :resolved => :resolved
     :escalated => :escalated
     :handed_back => :handed_back
   }
 
-  event_log.record(event, case, @member)
+  change_holds(desk => {
+    desk.finish(@seat, case, outcome)
+    desk.note(Entry { event, case, by: @member })
+  })
+
   "OK"
 }

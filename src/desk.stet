@@ -5,6 +5,7 @@ import server/saved_state
 import server/store
 import ./backlog
 import ./clearance { Clearance, every_clearance }
+import ./event_log { Entry }
 import ./filing { CaseId, Filers, Filing, Outcome, Reference }
 import ./rejection { Rejection }
 import ./tax_number { Register, TaxNumber, TaxpayerId }
@@ -54,6 +55,10 @@ pub type Desk {
 
   // The newest copy of the line that any change has brought, in the one row `line_key`.
   line: store.Table<Int, LineCopy, store.Unsaved> = store.Table(),
+
+  // What the latest changes did, numbered from 1 in the order that they ran. The log is written
+  // from here, since the tasks that asked for those changes may resume in any order.
+  events: store.Table<Int, Entry, store.Unsaved> = store.Table(),
 }
 
 pub Desk is store.Tables
@@ -434,6 +439,24 @@ pub fn Desk.finish(edit self, seat: SeatId, case: CaseId, outcome: Outcome) {
   }
 
   @holds.remove(seat)
+}
+
+// ## Events for the log
+
+pub fn Desk.note(edit self, entry: Entry) {
+  claim identical(self, Desk { ..old self, events: @events })
+
+  newest = @events.all().reversed().limit(1).keys().first() else 0
+  @events.insert(newest + 1, entry)
+}
+
+pub fn Desk.events_after(self, number: Int) -> List<Entry> { @events.all().after(number).values() }
+
+// The event with that number stays, so that the next is numbered after it.
+pub fn Desk.forget_events_before(edit self, number: Int) {
+  claim identical(self, Desk { ..old self, events: @events })
+
+  for earlier in @events.all().before(number).keys() { @events.remove(earlier) }
 }
 
 // ## Counting

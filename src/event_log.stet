@@ -10,6 +10,8 @@ import ./staff { Member }
 
 pub type Event = flagged | passed | handed_out | resolved | escalated | handed_back | abandoned
 
+pub data Entry { event: Event, case: CaseId, by: Member }
+
 table message(event: Event) -> LogLine {
   :flagged     => "flagged"
   :passed      => "passed validation"
@@ -20,8 +22,9 @@ table message(event: Event) -> LogLine {
   :abandoned   => "returned on disconnect"
 }
 
-pub fn record(event: Event, case: CaseId, member: Member) {
-  logging.log(:info, message(event), [("by", "{member.name}")], [("case", Int(case))])
+pub fn record(entry: Entry) {
+  Entry { event, case, by } = entry
+  logging.log(:info, message(event), [("by", "{by.name}")], [("case", Int(case))])
 }
 
 pub fn record_refused_sign_in(reason: Rejection) {

@@ -11,8 +11,10 @@ import server/saved_state { Tx }
 import server/waiters
 import ./clearance { Clearance, every_clearance }
 import ./desk { database, Desk, LineCopy, SeatId, Waiter }
+import ./event_log { Entry }
 import ./filing { CaseId }
 import ./rejection { Rejection }
+import ./staff { Member }
 
 pub shared port Lobby = Room {
   new_seat,
@@ -26,6 +28,8 @@ pub shared port Lobby = Room {
   set_ready,
   cases_seen,
   set_cases_seen,
+  events_logged,
+  count_logged_event,
 }
 
 pub type Room {
@@ -42,6 +46,8 @@ pub type Room {
   // means passing over the ineligible ones, which is too slow to do for each waiter.
   ready_queues: List<Bool> = List.filled(every_clearance.size, false),
   cases_seen: Size = 0,  // How many returns `ready_queues` takes into account.
+
+  events_logged: Int = 0,  // The number of the last of the desk's events that's in the log.
 }
   // No seat is given twice.
   claim every method { @seats_given >= old @seats_given }
@@ -112,6 +118,10 @@ fn Room.cases_seen(self) -> Size { @cases_seen }
 
 fn Room.set_cases_seen(edit self, count: Size) { @cases_seen = count }
 
+fn Room.events_logged(self) -> Int { @events_logged }
+
+fn Room.count_logged_event(edit self) { @events_logged += 1 }
+
 fn queues_for(cleared: Clearance) -> List<u8> {
   var queues = List<u8>()
   for queue, needs in every_clearance {
@@ -121,19 +131,36 @@ fn queues_for(cleared: Clearance) -> List<u8> {
   queues
 }
 
-// Makes a change, and wakes the examiners that it served. `apply` is given the line, and returns
-// its own result and their seats.
+// Makes a change, logs what it noted, and wakes the examiners that it served. `apply` is given the
+// line, and returns its own result and their seats.
 pub fn change_desk<T: Copy + Owned>(
   apply: pure fn(edit Desk, edit Tx, LineCopy) -> (T, List<SeatId>) fails Rejection uses nothing,
 ) -> T {
   line = Lobby.copy_line(listener.is_stopping())
+  logged = Lobby.events_logged()
   (outcome, served) = database.change(rules.no_caller(), (desk, tx) => {
+    desk.forget_events_before(logged)
     newest = desk.newest_line(line)
     apply(edit desk, edit tx, newest)
   })
 
+  log_saved_events()
   for seat in served { Lobby.wake(seat) }
   outcome
+}
+
+// Whichever task first sees that some changes have been saved logs all of their events.
+fn log_saved_events() {
+  for entry in database.state().events_after(Lobby.events_logged()) {
+    event_log.record(entry)
+    Lobby.count_logged_event()
+  }
+}
+
+// A handout is logged when its examiner is told of it, and after whatever freed the return.
+pub fn log_handout(case: CaseId, member: Member) {
+  log_saved_events()
+  event_log.record(Entry { event: :handed_out, case, by: member })
 }
 
 // Call this at startup.
