@@ -1,5 +1,6 @@
 // How examiners take returns and finish with them, tested on the real main.
 import server/scenarios { checkpoint, close, power_loss, set_disk_fault, start, wait }
+import server/scenarios { write_bytes_until }
 import ./scenes { next_case, reconnect, send, sign_in, submit, taxpayers, with_server }
 
 with scenarios
@@ -104,6 +105,19 @@ test "a workstation that disconnects gives its return back, whatever state the d
     wait(1m)
     expect next_case("bo") == 1
     expect since.was_logged("returned on disconnect")
+  })
+}
+
+test "`ERR down` closes an examiner's connection, though the disk is still failing" {
+  with_server(() => {
+    sign_in(["office", "ann"])
+    submit("a", taxpayers[0], [:mismatched_totals])
+    expect next_case("ann") == 1
+
+    set_disk_fault(:error)
+    reply = write_bytes_until("ann", "RESOLVE 1\n", 5s, reply => reply.is_closed())
+    expect reply.bytes() == "ERR down\n"
+    expect reply.is_closed()
   })
 }
 
