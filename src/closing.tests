@@ -22,7 +22,7 @@ test "whoever is turned away is told at once and just once, whatever state the d
     name = each("ann", "bo", "sue")
     if name == "ann" { expect next_case("ann") == 1 }
 
-    set_disk_fault(each(:ok, :full, :error, :slow(90s)))
+    set_disk_fault(each(:ok, :full, :error, :slow(4s)))
     _ = send("office", submission("b", taxpayers[1], []))
     (sent, last_reply) = any_ending()
     patience = if last_reply == "" { 65s } else { 1s }

@@ -31,7 +31,16 @@ pub fn handle_connection(edit connection: listener.Connection, staff: Staff) {
 
   connection.send("OK\n")
   connection.idle_timeout = signed_in_timeout
-  answer_requests(edit connection, Session(member))
+  session = Session(member)
+  answer_requests(edit connection, session) catch reason {
+    if reason is :aborted | :stopped(_) { fail reason }
+    connection.send(goodbye(reason))
+  }
+
+  // Dropping the session may wait until the disk works again, and the client mustn't.
+  connection.flush()
+  Net.shutdown(connection.socket)
+  _ = take session
 }
 
 fn answer_requests(edit connection: listener.Connection, session: Session) {
@@ -46,8 +55,7 @@ fn answer_requests(edit connection: listener.Connection, session: Session) {
         listener.EndReason(reason) => fail reason
         error.Error(failure) => {
           event_log.record_failed_change(failure)
-          connection.send("ERR down\n")
-          return connection.flush()  // Dropping the session may wait until the disk works again.
+          return connection.send("ERR down\n")
         }
       }
     }
@@ -56,10 +64,15 @@ fn answer_requests(edit connection: listener.Connection, session: Session) {
   }
 }
 
-pub fn send_goodbye(socket: net.Conn, reason: listener.EndReason) {
+fn goodbye(reason: listener.EndReason) -> Str {
   match reason {
-    :full => _ = Net.write(socket, "ERR busy\n")
-    :too_long => _ = Net.write(socket, "ERR too_long\n")
-    :draining | :idle | :stopped(_) | :closed | :aborted => {}
+    :full => "ERR busy\n"
+    :too_long => "ERR too_long\n"
+    :draining | :idle | :stopped(_) | :closed | :aborted => ""
   }
+}
+
+pub fn send_goodbye(socket: net.Conn, reason: listener.EndReason) {
+  line = goodbye(reason)
+  if not line.is_empty() { _ = Net.write(socket, line) }
 }
