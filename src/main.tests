@@ -30,6 +30,21 @@ test "a line that isn't a command closes the connection, and the lines after it 
   })
 }
 
+test "a return that isn't UTF-8 is malformed, and those after it are still received" {
+  with_server(() => {
+    sign_in(["office"])
+    e_acute_in_latin_1: List<u8> = [0xE9]
+    lines = concat([
+      `SUBMIT {"reference":"Ren`,
+      e_acute_in_latin_1,
+      `","number":"1","total":0,"lines":[]}`,
+      "\n{clean_return}\n",
+    ])
+
+    expect write_bytes("office", lines, 1s).bytes() == "ERR bad\nOK \{\"case\":1,\"reasons\":[]}\n"
+  })
+}
+
 test "nothing runs before a valid token" {
   with_server(() => {
     for first_line in ["LOGIN wrong", "LOGIN ", "LOGIN office", token_of("office"), clean_return] {
