@@ -11,3 +11,22 @@ test "a malformed return is refused" {
 test "no line makes the parser panic" (line: List<u8>) {
   _ = parse(line) catch _ { return }
 }
+
+// Only an unknown command closes the connection.
+test "a line is unknown just when its first word isn't a command" (
+  other: List<u8>,
+  rest: List<u8>,
+) {
+  commands: List<Text> = ["SUBMIT", "NEXT", "RESOLVE", "ESCALATE", "HANDBACK", "BACKLOG"]
+  for command in commands {
+    _ = parse(concat([command, " ", rest])) catch reason {
+      expect reason == :bad
+      continue
+    }
+  }
+
+  word = other.cut(' ').0
+  if not commands.any(command => command.bytes == word) {
+    expect parse(concat([word, " ", rest])) fails :unknown
+  }
+}
