@@ -32,8 +32,8 @@ pub fn parse_login(line: [u8]) -> Str {
 }
 
 pub fn parse(line: [u8]) -> Request {
-  text = line.utf8() else fail Rejection.unknown
-  (command, argument) = text.cut(' ')
+  (word, argument) = line.cut(' ')
+  command = word.utf8() else fail Rejection.unknown
   match command {
     "SUBMIT" => :submit(parse_submission(argument else fail Rejection.bad))
     "NEXT" => :next(parse_timeout(argument))
@@ -45,17 +45,17 @@ pub fn parse(line: [u8]) -> Request {
   }
 }
 
-fn parse_timeout(argument: Str?) -> Duration {
+fn parse_timeout(argument: [u8]?) -> Duration {
   seconds = argument else return forever
   Duration.from_seconds(seconds.parse_digits(10) else fail Rejection.bad)
 }
 
-fn parse_case(argument: Str?) -> CaseId {
+fn parse_case(argument: [u8]?) -> CaseId {
   CaseId(argument?.parse_digits(10) else fail Rejection.bad)
 }
 
 // Unknown fields are refused, so that a misspelled one can't change how a return is handled.
-fn parse_submission(text: Str) -> TaxReturn {
+fn parse_submission(text: [u8]) -> TaxReturn {
   submission = json.decode_strict<Submission>(text) catch _ { fail Rejection.bad }
   Submission { reference, number, total, lines, required, attached, amends } = take submission
   TaxReturn { reference, number: TaxNumber(number), total, lines, required, attached, amends }
