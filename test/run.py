@@ -23,18 +23,19 @@ def token_of(name):
     return f"token-for-the-tests-{name}"
 
 
-def command(folder):
+def command(folder, staff=STAFF):
     with open(f"{folder}/staff.json", "w") as file:
-        json.dump(STAFF, file)
+        json.dump(staff, file)
     return [os.environ["PROGRAM"], "--listen", f"127.0.0.1:{PORT}",
             "--staff", f"{folder}/staff.json", "--data", f"{folder}/data"]
 
 
 @contextlib.contextmanager
-def server(**settings):
-    tokens = ",".join(f"{name}:{token_of(name)}" for name in STAFF)
+def server(staff=STAFF, **settings):
+    tokens = ",".join(f"{name}:{token_of(name)}" for name in staff)
     with tempfile.TemporaryDirectory(dir=".") as folder, open("desk.log", "a") as log:
-        process = subprocess.Popen(command(folder), env={**os.environ, "TOKENS": tokens, **settings},
+        process = subprocess.Popen(command(folder, staff),
+                                   env={**os.environ, "TOKENS": tokens, **settings},
                                    stdout=subprocess.PIPE, stderr=log)
         try:
             assert process.stdout.readline().startswith(b"listening on ")
@@ -143,7 +144,7 @@ def a_long_line_is_served_in_order():
         assert json.loads(examiner.receive()[3:])["case"] == case
 
 
-def a_full_desk_can_still_be_worked():
+def fill_the_desk():
     def fill(batch):
         sender = Client("office")
         for n in range(100_000):
@@ -154,11 +155,24 @@ def a_full_desk_can_still_be_worked():
         raise AssertionError("the desk never filled up")
 
     in_parallel(16, fill)
+
+
+def a_full_desk_can_still_be_worked():
+    fill_the_desk()
     examiner = Client("ann")
     for case in range(1, 201):
         assert examiner.ask("NEXT")["case"] == case
         assert examiner.send(f"{'RESOLVE' if case % 2 else 'ESCALATE'} {case}") == "OK"
     assert Client("office").ask("BACKLOG")["all"]["escalated"] == 100
+
+
+def examiners_who_arrive_after_the_desk_has_filled_can_work():
+    examiners = {f"examiner{n}": STAFF["ann"] for n in range(400)}
+    with server({**STAFF, **examiners}, STET_MEMORY="64M"):
+        fill_the_desk()
+        clients = [Client(name) for name in examiners]
+        for case, client in enumerate(clients, 1):
+            assert client.ask("NEXT")["case"] == case
 
 
 def a_token_needs_an_entry_in_the_staff_file():
@@ -174,4 +188,5 @@ for check in [the_longest_lines_are_answered, many_examiners_resolve_each_return
         check()
 with server(STET_MEMORY="64M"):
     a_full_desk_can_still_be_worked()
+examiners_who_arrive_after_the_desk_has_filled_can_work()
 a_token_needs_an_entry_in_the_staff_file()
