@@ -3,6 +3,7 @@
 import contextlib
 import json
 import os
+import resource
 import socket
 import subprocess
 import tempfile
@@ -11,6 +12,7 @@ from concurrent.futures import ThreadPoolExecutor
 
 PORT = int(os.environ["PORT"])
 MAX_LINE = 64 << 10
+MAX_FILES = resource.getrlimit(resource.RLIMIT_NOFILE)[1]
 STAFF = {
     "office": {"submits": True, "supervises": True},
     "ann": {"examines": ["bad_number", "mismatched_totals", "missing_schedule"]},
@@ -166,13 +168,27 @@ def a_full_desk_can_still_be_worked():
     assert Client("office").ask("BACKLOG")["all"]["escalated"] == 100
 
 
-def examiners_who_arrive_after_the_desk_has_filled_can_work():
-    examiners = {f"examiner{n}": STAFF["ann"] for n in range(400)}
-    with server({**STAFF, **examiners}, STET_MEMORY="64M"):
+def examiners_who_arrive_after_the_desk_has_filled_can_work(working, waiting):
+    workers = {f"worker{n}": STAFF["ann"] for n in range(working)}
+    waiters = {f"waiter{n}": STAFF["eli"] for n in range(waiting)}  # No return is for them.
+    with server({**STAFF, **workers, **waiters}, STET_MEMORY="64M"):
+        office = Client("office")
+        office.ask(submission("first", ""))
         fill_the_desk()
-        clients = [Client(name) for name in examiners]
-        for case, client in enumerate(clients, 1):
-            assert client.ask("NEXT")["case"] == case
+        assert office.send(submission("first", "")) == "ERR duplicate"
+
+        line = [Client(name) for name in waiters]
+        for client in line:
+            assert client.send("RESOLVE 0\nNEXT") == "ERR not_held"  # Sent as the wait begins.
+
+        clients = [Client(name) for name in workers]
+        for outcome in ["HANDBACK", "ESCALATE", "RESOLVE"]:
+            cases = [client.ask("NEXT")["case"] for client in clients]
+            first = 1 + working if outcome == "RESOLVE" else 1
+            assert cases == list(range(first, first + working))
+            for client, case in zip(clients, cases):
+                assert client.send(f"{outcome} {case}") == "OK"
+        assert office.ask("BACKLOG")["all"]["escalated"] == working
 
 
 def a_token_needs_an_entry_in_the_staff_file():
@@ -182,11 +198,13 @@ def a_token_needs_an_entry_in_the_staff_file():
     assert run.returncode == 2 and b"isn't in the staff file" in run.stderr, run
 
 
+resource.setrlimit(resource.RLIMIT_NOFILE, (MAX_FILES, MAX_FILES))
 for check in [the_longest_lines_are_answered, many_examiners_resolve_each_return_once,
               a_long_blocked_queue_holds_nobody_up, a_long_line_is_served_in_order]:
     with server():
         check()
 with server(STET_MEMORY="64M"):
     a_full_desk_can_still_be_worked()
-examiners_who_arrive_after_the_desk_has_filled_can_work()
+for working, waiting in [(400, 0), (300, 600)]:
+    examiners_who_arrive_after_the_desk_has_filled_can_work(working, waiting)
 a_token_needs_an_entry_in_the_staff_file()
