@@ -1,6 +1,8 @@
 // Carries out a signed-in member's requests. Each returns only once its change is safely on disk.
+import error
 import json
 import tasks
+import server/config
 import server/listener
 import ./backlog
 import ./desk { database, Desk, SeatId, Waiter }
@@ -13,10 +15,16 @@ import ./rejection { Rejection }
 import ./staff { Member, Rights }
 import ./tax_return { TaxReturn }
 
-// However a connection ends, its Session is dropped, which puts back the return that it held.
-pub unique type Session { seat: SeatId, member: Member } cleanup leave(seat, member)
+// About what a connection takes while it waits in NEXT.
+const memory_per_examiner = 30 << 10
 
-pub fn Session.new(member: Member) -> Session { Session { seat: Lobby.new_seat(), member } }
+// However a connection ends, its Session is dropped, which puts back the return that it held.
+pub unique type Session { seat: SeatId, member: Member, examiner_count: Size }
+  cleanup leave(seat, member)
+
+pub fn Session.new(member: Member, examiner_count: Size) -> Session {
+  Session { seat: Lobby.new_seat(), member, examiner_count }
+}
 
 // The store refuses every change while its disk is failing. Nothing else would free the seat's
 // return, so this keeps trying until the server stops.
@@ -90,8 +98,13 @@ fn is_allowed(rights: Rights, request: Request) -> Bool {
 }
 
 fn Session.submit(self, tax_return: TaxReturn) -> Text {
+  // The store would take returns until there was no room for the examiners to connect.
+  has_room = config.has_memory_for_growth(@examiner_count * memory_per_examiner)
   (case, filing) = lobby.change_desk((desk, _, line) => {
+    // This comes first, so that a repeat is told that it's one.
     received = desk.receive(tax_return)
+    if not has_room { fail error.new(507, "memory is full, so nothing was saved") }
+
     event: Event = if received.1.is_flagged() { :flagged } else { :passed }
     desk.note(Entry { event, case: received.0, by: @member })
     is_wanted = desk.is_wanted(received.0, line.waiters)

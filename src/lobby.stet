@@ -134,7 +134,11 @@ fn queues_for(cleared: Clearance) -> List<u8> {
 // Makes a change, logs what it noted, and wakes the examiners that it served. `apply` is given the
 // line, and returns its own result and their seats.
 pub fn change_desk<T: Copy + Owned>(
-  apply: pure fn(edit Desk, edit Tx, LineCopy) -> (T, List<SeatId>) fails Rejection uses nothing,
+  apply: pure fn(
+    edit Desk,
+    edit Tx,
+    LineCopy,
+  ) -> (T, List<SeatId>) fails Rejection | error.Error uses nothing,
 ) -> T {
   line = Lobby.copy_line(listener.is_stopping())
   logged = Lobby.events_logged()

@@ -29,7 +29,11 @@ pub fn Rights.clearance(self) -> Clearance {
 
 pub data Member { name: Text, rights: Rights }
 
-pub type Staff { tokens: config.Tokens, rights: Map<Text, Rights> }
+pub type Staff {
+  tokens: config.Tokens,
+  rights: Map<Text, Rights>,
+  pub readonly examiner_count: Size,
+}
 
 pub fn Staff.load(file: Path) -> Staff {
   tokens = config.tokens_from_env("TOKENS")
@@ -40,7 +44,7 @@ pub fn Staff.load(file: Path) -> Staff {
     }
   }
 
-  Staff { tokens, rights }
+  Staff { tokens, rights, examiner_count: rights.count((_, each) => each.is_examiner()) }
 }
 
 pub fn Staff.sign_in(self, socket: net.Conn, token: Str) -> Member {

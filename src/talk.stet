@@ -31,7 +31,7 @@ pub fn handle_connection(edit connection: listener.Connection, staff: Staff) {
 
   connection.send("OK\n")
   connection.idle_timeout = signed_in_timeout
-  session = Session(member)
+  session = Session(member, staff.examiner_count)
   answer_requests(edit connection, session) catch reason {
     if reason is :aborted | :stopped(_) { fail reason }
     connection.send(goodbye(reason))
