@@ -1,0 +1,73 @@
+"""Starts the built desk and talks to it, for the scripts beside this file."""
+import contextlib
+import json
+import os
+import socket
+import subprocess
+import tempfile
+from concurrent.futures import ThreadPoolExecutor
+
+PORT = int(os.environ["PORT"])
+STAFF = {
+    "office": {"submits": True, "supervises": True},
+    "ann": {"examines": ["bad_number", "mismatched_totals", "missing_schedule"]},
+    "cy": {"examines": ["mismatched_totals"]},
+    "eli": {"examines": ["missing_schedule"]},
+}
+
+
+def token_of(name):
+    return f"token-for-the-tests-{name}"
+
+
+def command(folder, staff=STAFF):
+    with open(f"{folder}/staff.json", "w") as file:
+        json.dump(staff, file)
+    return [os.environ["PROGRAM"], "--listen", f"127.0.0.1:{PORT}",
+            "--staff", f"{folder}/staff.json", "--data", f"{folder}/data"]
+
+
+@contextlib.contextmanager
+def server(staff=STAFF, **settings):
+    tokens = ",".join(f"{name}:{token_of(name)}" for name in staff)
+    with tempfile.TemporaryDirectory(dir=".") as folder, open("desk.log", "a") as log:
+        process = subprocess.Popen(command(folder, staff),
+                                   env={**os.environ, "TOKENS": tokens, **settings},
+                                   stdout=subprocess.PIPE, stderr=log)
+        try:
+            assert process.stdout.readline().startswith(b"listening on ")
+            yield
+            process.terminate()
+            assert process.wait(30) == 0
+        finally:
+            process.kill()
+            process.wait()
+
+
+class Client:
+    def __init__(self, name):
+        self.stream = socket.create_connection(("127.0.0.1", PORT), timeout=60).makefile("rwb")
+        assert self.send(f"LOGIN {token_of(name)}") == "OK"
+
+    def send(self, line):
+        self.stream.write(f"{line}\n".encode())
+        self.stream.flush()
+        return self.receive()
+
+    def receive(self):
+        return self.stream.readline().decode().strip()
+
+    def ask(self, line):
+        reply = self.send(line)
+        assert reply.startswith("OK {"), reply
+        return json.loads(reply[3:])
+
+
+def submission(reference, number, **fields):
+    fields = {"reference": reference, "number": number, "total": 1, "lines": [], **fields}
+    return "SUBMIT " + json.dumps(fields, separators=(",", ":"))
+
+
+def in_parallel(count, work):
+    with ThreadPoolExecutor(count) as pool:
+        return list(pool.map(work, range(count)))
