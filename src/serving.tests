@@ -253,6 +253,31 @@ test "whatever fails, an examiner who joins the line is handed the return or los
   })
 }
 
+// Ann joins the line too late for the first change, so she asks for her own once that's saved. It
+// follows Bo's, whose save then fails.
+test "a lookout whose own change fails is told so, and the return stays in the queue" {
+  with_server(() => {
+    sign_in(["office", "ann", "bo", "cy"])
+    submit("a", taxpayers[0], [:missing_schedule])
+    expect next_case("bo") == 1
+
+    set_disk_fault(:slow(10s))
+    expect send("office", scenes.submission("b", taxpayers[1], [:mismatched_totals])) == ""
+    wait(3s)
+    expect send("bo", "ESCALATE 1") == ""
+    start_waiting(["ann"])
+    wait(2s)
+    expect receive("office").starts_with(`OK {"case":2,`)
+    set_disk_fault(:error)
+    wait(10s)
+    expect receive("ann") == "ERR down"
+
+    set_disk_fault(:ok)
+    wait(1m)
+    expect next_case("cy") == 2
+  })
+}
+
 test "examiners can wait their turn while the disk is failing" {
   with_server(() => {
     sign_in(["office", "ann", "bo"])
