@@ -1,7 +1,10 @@
 # Notes
 
 ## Open questions
-None.
+Each has the answer that the program follows for now.
+- **Should an amendment that changes a number make the two numbers one taxpayer's?** It doesn't. Say A has a mistyped number, its amendment A2 has the right one, and so does a separate return B. Then A and B can be held at once, though A2 has shown that they're one person's. So can B and an amendment of A2 that mistypes the number again. Joining the numbers would stop that, but a typo would then tie two strangers' returns together for good.
+- **Should all returns with a blank number be one taxpayer's?** They are, so one examiner at a time works them. While one is held, each search passes over the rest. With 200,000 of them, a handout or an examiner's disconnect stalls the whole desk for about 0.1 s, and 200 disconnects at once stalled it for 16 s. Making each its own taxpayer would end that, but two of one person's could then be held at once.
+- **Is the log the office's audit trail?** It's taken not to be, since it can miss events, as a rule below says. A trail that can't would have to be saved with each change.
 
 ## Rules that must always hold
 1. Two examiners never hold filings of the same taxpayer at the same time.
@@ -31,7 +34,7 @@ None.
 - A return that nobody is cleared for stays in the backlog. One that has been escalated can't be escalated again.
 - A reference has 1 to 64 bytes, and a number at most 64. A return with a longer one, or with an unknown field, is refused as malformed.
 - The backlog counts a return under each of its reasons, and once under "all".
-- The log names a return only by its case number, since a reference may contain an identification number. Changes are logged in the order that they were made, and a handout after whatever freed its return. A line is written after its change, so a crash or a disk failure can leave a change without one, and the holds that a crash ends aren't logged. An examiner who disconnects before they're told of a return has its return to the queue logged, but no handout.
+- The log names a return only by its case number, since a reference may contain an identification number. Changes are logged in the order that they were made, and a handout after whatever freed its return. A line is written after its change, so a crash or a disk failure can leave a change without one, and the holds that a crash ends aren't logged. If whatever reads the log stalls, lines are dropped, and a later one says how many. An examiner who disconnects before they're told of a return has its return to the queue logged, but no handout.
 - When memory is full, new returns are refused, but examiners can go on working. It counts as full at 70% of the limit, less room for one connection from each examiner in the staff file. Far more connections than that can still use up what's left.
 - A refused sign-in, or a line that isn't a command, closes the connection. So does taking more than a minute to sign in, or to finish a line once it's begun.
 - An examiner's connection is closed at once, even if the disk is failing. Until the disk works again their return may stay held, and the closed connection still counts toward `ERR busy`.
