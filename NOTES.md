@@ -1,10 +1,7 @@
 # Notes
 
 ## Open questions
-Each has the answer that the program follows for now.
-- **Should an amendment that changes a number make the two numbers one taxpayer's?** It doesn't. Say A has a mistyped number, its amendment A2 has the right one, and so does a separate return B. Then A and B can be held at once, though A2 has shown that they're one person's. So can B and an amendment of A2 that mistypes the number again. Joining the numbers would stop that, but a typo would then tie two strangers' returns together for good.
-- **Should all returns with a blank number be one taxpayer's?** They are, so one examiner at a time works them. While one is held, each search passes over the rest. With 200,000 of them, a handout or an examiner's disconnect stalls the whole desk for about 0.1 s, and 200 disconnects at once stalled it for 16 s. Making each its own taxpayer would end that, but two of one person's could then be held at once.
-- **Is the log the office's audit trail?** It's taken not to be, since it can miss events, as a rule below says. A trail that can't would have to be saved with each change.
+None.
 
 ## Rules that must always hold
 1. Two examiners never hold filings of the same taxpayer at the same time.
@@ -16,10 +13,15 @@ Each has the answer that the program follows for now.
 7. No return goes to an examiner while one who has waited longer, and is cleared for it, is still waiting.
 8. No return is handed out while an older eligible one could go to a waiting examiner.
 9. No examiner is left waiting while a return that they're cleared for is eligible.
+10. A suspended return is never handed out before its reply or its time, and always comes back once either has come.
+11. Nobody resolves or suspends a return that has a reply they haven't been shown.
+12. Only a return's holder is ever shown its notes.
+
+In all of these, a suspended return is unresolved and isn't eligible.
 
 ## Other rules
 - A number passes if it has nine digits and the last is the Luhn check digit of the others. Anything else, even a blank, is flagged.
-- The oldest return is the one that the desk received first, whatever its filing date. It keeps its place when it's handed back or escalated. So whoever hands one back may be given it again.
+- The oldest return is the one that the desk received first, whatever its filing date. It keeps its place when it's handed back, escalated or suspended. So whoever hands one back may be given it again.
 - A taxpayer is known by the number as written, without spaces and hyphens. An amendment counts as a filing both of its own number and of its first original's.
 - An examiner is cleared for a list of reasons, which has to cover all of a return's. An escalated return also needs a senior examiner.
 - However returns become eligible, the oldest one that any waiting examiner is cleared for goes to whichever of those examiners has waited longest. That repeats until no waiting examiner is cleared for an eligible return. An older return that none of them is cleared for holds nobody up.
@@ -32,10 +34,14 @@ Each has the answer that the program follows for now.
 - An amendment may amend an amendment. It then waits for every unresolved return in that chain.
 - Returns with a blank number, or the same wrong one, count as one taxpayer's, and are worked one at a time.
 - A return that nobody is cleared for stays in the backlog. One that has been escalated can't be escalated again.
+- A suspended return's amendments go on waiting, but its taxpayer's other returns may be worked. It comes back to any cleared examiner, and only its latest suspension's time counts.
+- A suspension is timed by the machine's clock, which runs while the server is stopped. It ends within a second of its time, or once the disk works again. The server doesn't listen until it has ended all that fell due while it was stopped.
+- A reply is taken for any unresolved return, and adds its note even if it's a repeat. There's no limit on how many notes a return has. They're dropped when it's resolved.
+- A reply counts as shown only to the connection that was sent it. `ERR not_held` comes before `ERR unread`, and an unread reply doesn't stop an escalation, a handback or a disconnect.
 - A reference has 1 to 64 bytes, and a number at most 64. A return with a longer one, or with an unknown field, is refused as malformed.
-- The backlog counts a return under each of its reasons, and once under "all".
-- The log names a return only by its case number, since a reference may contain an identification number. Changes are logged in the order that they were made, and a handout after whatever freed its return. A line is written after its change, so a crash or a disk failure can leave a change without one, and the holds that a crash ends aren't logged. If whatever reads the log stalls, lines are dropped, and a later one says how many. An examiner who disconnects before they're told of a return has its return to the queue logged, but no handout.
-- When memory is full, new returns are refused, but examiners can go on working. It counts as full at 70% of the limit, less room for one connection from each examiner in the staff file. Far more connections than that can still use up what's left.
+- The backlog counts a return under each of its reasons, and once under "all". An escalated return that's suspended counts as both.
+- The log names a return only by its case number, since a reference may contain an identification number. Changes are logged in the order that they were made, and a handout after whatever freed its return. A line is written after its change, so a crash or a disk failure can leave a change without one, and the holds that a crash ends aren't logged. If whatever reads the log stalls, lines are dropped, and a later one says how many. An examiner who disconnects before they're told of a return has its return to the queue logged, but no handout. An expiry names no member, and a suspension that a reply ends has no expiry.
+- When memory is full, new returns and replies are refused, but examiners can go on working. It counts as full at 70% of the limit, less room for one connection from each examiner in the staff file. Far more connections than that can still use up what's left.
 - A refused sign-in, or a line that isn't a command, closes the connection. So does taking more than a minute to sign in, or to finish a line once it's begun.
 - An examiner's connection is closed at once, even if the disk is failing. Until the disk works again their return may stay held, and the closed connection still counts toward `ERR busy`.
 - Tokens and the staff file are read only at startup. The server won't start if a token's name isn't in the file.
