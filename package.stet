@@ -11,6 +11,9 @@ limits src/main.stet
   only src/handout may use src/tax_number.Register.number_of
   only src/commands may use src/handout.stet
 
+  // So is a note, which may quote one.
+  only src/handout may use src/note.NoteText.disclose
+
   // The modules that handle a return can't put text in the log. Main and staff report on startup.
   only src/event_log, src/main may use Log except LogLine
   only src/event_log, src/main, src/staff may use LogLine

@@ -7,9 +7,10 @@ import server/listener
 import ./backlog
 import ./desk { database, Desk, SeatId, Waiter }
 import ./event_log { Entry, Event }
-import ./filing { CaseId, Filing, Outcome }
+import ./filing { CaseId, Filing, Outcome, Reference }
 import ./handout
 import ./lobby { Lobby }
+import ./note { Note, NoteText }
 import ./protocol { Request }
 import ./rejection { Rejection }
 import ./staff { Member, Rights }
@@ -17,6 +18,9 @@ import ./tax_return { TaxReturn }
 
 // About what a connection takes while it waits in NEXT.
 const memory_per_examiner = 30 << 10
+
+// A return may have more notes than fit in a connection's memory, so they're sent in pieces.
+const notes_per_piece = 16
 
 // However a connection ends, its Session is dropped, which puts back the return that it held.
 pub unique type Session { seat: SeatId, member: Member, examiner_count: Size }
@@ -66,10 +70,11 @@ fn serve_line() {
   change_holds(_ => {}) catch Rejection(_) { panic("serving refuses nothing") }
 }
 
-// Returns the reply.
+// Returns the reply, or the rest of it if it was long enough to send in pieces.
 pub fn Session.run(self, edit connection: listener.Connection, request: Request) -> Text {
   // A member does only what their rights allow, and only an examiner is shown a number.
   claim before Session.submit(_, _) { @member.rights.submits }
+  claim before Session.reply(_, _, _) { @member.rights.submits }
   claim before backlog.describe(_) { @member.rights.supervises }
   claim before handout.describe(_, _, _) { not @member.rights.examines.is_empty() }
 
@@ -85,25 +90,32 @@ pub fn Session.run(self, edit connection: listener.Connection, request: Request)
     :submit(tax_return) => @submit(tax_return)
     :next(timeout) => @next(edit connection, timeout)
     :finish(case, outcome) => @finish(case, outcome)
+    :reply(reference, text) => @reply(reference, text)
     :backlog => "OK {backlog.describe(backlog.tally(database.state()))}"
   }
 }
 
 fn is_allowed(rights: Rights, request: Request) -> Bool {
   match request {
-    :submit(_) => rights.submits
+    :submit(_) | :reply(_, _) => rights.submits
     :next(_) | :finish(_, _) => rights.is_examiner()
     :backlog => rights.supervises
   }
 }
 
+// The store would take returns and replies until there was no room for the examiners to connect.
+fn Session.has_room(self) -> Bool {
+  config.has_memory_for_growth(@examiner_count * memory_per_examiner)
+}
+
+fn memory_is_full() -> error.Error { error.new(507, "memory is full, so nothing was saved") }
+
 fn Session.submit(self, tax_return: TaxReturn) -> Text {
-  // The store would take returns until there was no room for the examiners to connect.
-  has_room = config.has_memory_for_growth(@examiner_count * memory_per_examiner)
+  has_room = @has_room()
   (case, filing) = lobby.change_desk((desk, _, line) => {
     // This comes first, so that a repeat is told that it's one.
     received = desk.receive(tax_return)
-    if not has_room { fail error.new(507, "memory is full, so nothing was saved") }
+    if not has_room { fail memory_is_full() }
 
     event: Event = if received.1.is_flagged() { :flagged } else { :passed }
     desk.note(Entry { event, case: received.0, by: @member })
@@ -115,15 +127,51 @@ fn Session.submit(self, tax_return: TaxReturn) -> Text {
   "OK {json.object().put("case", Int(case)).put("reasons", filing.needs.reasons.list()).finish()}"
 }
 
+fn Session.reply(self, reference: Reference, text: NoteText) -> Text {
+  has_room = @has_room()
+  lobby.change_desk((desk, tx, _) => {
+    case = desk.reply(reference, Note { kind: :reply, by: @member.name, at: tx.now, text })
+    if not has_room { fail memory_is_full() }
+
+    desk.note(Entry { event: :replied, case, by: @member })
+    ((), [])
+  })
+
+  "OK"
+}
+
 fn Session.next(self, edit connection: listener.Connection, timeout: Duration) -> Text {
   if database.state().is_holding(@seat) { fail Rejection.holding }
   waiter = Waiter { seat: @seat, cleared: @member.rights.clearance() }
   lobby.wait_in_line(edit connection, waiter, timeout, serve_line)
 
-  state = database.state()
-  (case, filing) = state.held_by(@seat) else return "NONE"
+  (case, filing) = database.state().held_by(@seat) else return "NONE"
   lobby.log_handout(case, @member)
-  "OK {handout.describe(case, filing, state.taxpayers)}"
+  described = "OK {handout.describe(case, filing, database.state().taxpayers)}"
+  if filing.note_count == 0 { return described }
+  @show_notes(edit connection, "{described.trim_suffix("}")},", filing.note_count)
+}
+
+// Ends the JSON object that `opening` begins with the held return's first `count` notes. Sends all
+// but the last piece of that, which it returns.
+fn Session.show_notes(
+  self,
+  edit connection: listener.Connection,
+  opening: Str,
+  count: Size,
+) -> Text {
+  var piece = "{opening}\"notes\":["
+  for number in 0..count {
+    if number > 0 { piece.push(',') }
+    shown = database.state().held_note(@seat, number) else panic("a held return keeps its notes")
+    piece.add(handout.describe_note(shown))
+    if (number + 1) % notes_per_piece == 0 {
+      connection.send(piece)
+      piece.clear()
+    }
+  }
+
+  "{piece}]}"
 }
 
 fn Session.finish(self, case: CaseId, outcome: Outcome) -> Text {

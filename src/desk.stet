@@ -7,6 +7,7 @@ import ./backlog
 import ./clearance { Clearance, every_clearance }
 import ./event_log { Entry }
 import ./filing { CaseId, Filers, Filing, Outcome, Reference }
+import ./note { Note }
 import ./rejection { Rejection }
 import ./tax_number { Register, TaxNumber, TaxpayerId }
 import ./tax_return { TaxReturn }
@@ -49,6 +50,9 @@ pub type Desk {
 
   // The unresolved returns, including those that are held.
   backlog: store.Table<CaseId, Filing, store.InMemory, BacklogIndexes> = store.Table(),
+
+  // Each unresolved return's notes, numbered from 0 in the order that they were added.
+  notes: store.Table<(CaseId, Int), Note> = store.Table(),
 
   // A hold lasts no longer than its connection, so it isn't saved.
   holds: store.Table<SeatId, Hold, store.Unsaved, HoldIndexes> = store.Table(),
@@ -428,7 +432,10 @@ pub fn Desk.finish(edit self, seat: SeatId, case: CaseId, outcome: Outcome) {
 
   if @holds.get(seat)?.case != case { fail Rejection.not_held }
   match outcome {
-    :resolved => @backlog.remove(case)
+    :resolved => {
+      @backlog.remove(case)
+      _ = @notes.remove_range(:under(case))
+    }
     :escalated => {
       var filing = @unresolved_filing(case)
       if filing.needs.is_senior { fail Rejection.escalated }
@@ -439,6 +446,32 @@ pub fn Desk.finish(edit self, seat: SeatId, case: CaseId, outcome: Outcome) {
   }
 
   @holds.remove(seat)
+}
+
+// ## Notes
+
+fn Desk.add_note(edit self, case: CaseId, take added: Note) {
+  var filing = @unresolved_filing(case)
+  @notes.insert((case, filing.note_count), added)
+  filing.note_count += 1
+  @backlog.put(case, filing)
+}
+
+// Adds a taxpayer's reply to the notes of the return with that reference, and returns its case.
+pub fn Desk.reply(edit self, reference: Reference, take reply: Note) -> CaseId {
+  receipt = @receipts.get(reference) else fail Rejection.no_return
+
+  // A flagged return's receipt has its own case, but a clean amendment's has its original's.
+  case = receipt.amendments_wait_for else fail Rejection.settled
+  if @backlog.get(case)?.reference != reference { fail Rejection.settled }
+  @add_note(case, reply)
+  case
+}
+
+// Returns one of the notes of the return that the seat holds. There's no other way to get a note.
+pub fn Desk.held_note(self, seat: SeatId, number: Int) -> Note? {
+  hold = try @holds.get(seat)
+  @notes.get((hold.case, number))
 }
 
 // ## Events for the log

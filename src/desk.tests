@@ -192,3 +192,14 @@ test "the store refuses to bring back a resolved return" {
   expect would_save(Desk(), desk)
   expect not would_save(resolved, desk)
 }
+
+test "resolving a return drops its notes, and no other's" {
+  (desk_before, case) = desk_with_one_return()
+  var desk = copy desk_before
+  written = Note { kind: :reply, by: "office", at: Moment.epoch(), text: note.NoteText("x") }
+  _ = desk.reply("a", written)
+  desk.notes.insert((CaseId(2), 0), written)
+  _ = desk.serve([Waiter { seat: SeatId(1), cleared: every_clearance[1] }])
+  desk.finish(SeatId(1), case, :resolved)
+  expect desk.notes.all().keys() == [(CaseId(2), 0)]
+}

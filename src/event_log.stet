@@ -8,7 +8,15 @@ import ./filing { CaseId }
 import ./rejection { Rejection }
 import ./staff { Member }
 
-pub type Event = flagged | passed | handed_out | resolved | escalated | handed_back | abandoned
+pub type Event =
+  | flagged
+  | passed
+  | handed_out
+  | resolved
+  | escalated
+  | handed_back
+  | abandoned
+  | replied
 
 pub data Entry { event: Event, case: CaseId, by: Member }
 
@@ -20,6 +28,7 @@ table message(event: Event) -> LogLine {
   :escalated   => "escalated"
   :handed_back => "handed back"
   :abandoned   => "returned on disconnect"
+  :replied     => "reply received"
 }
 
 pub fn record(entry: Entry) {

@@ -23,6 +23,8 @@ pub data Filing {
   // The case that has to be resolved first. That's the return that this one amends, or if that was
   // a clean amendment, whatever it would have waited for.
   waits_for: CaseId?,
+
+  note_count: Size = 0,
 }
 
 pub fn Filing.is_flagged(self) -> Bool { not @needs.reasons.is_empty() }

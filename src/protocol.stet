@@ -1,6 +1,7 @@
 // Parses a line into a request. README.md lists the commands.
 import json { Json }
 import ./filing { CaseId, Outcome, Reference }
+import ./note { NoteText, WrittenNote }
 import ./rejection { Rejection }
 import ./tax_number { TaxNumber }
 import ./tax_return { TaxReturn }
@@ -20,10 +21,13 @@ data Submission is Json {
   amends: Reference?,
 }
 
+data SentReply is Json { reference: Reference, note: WrittenNote }
+
 pub type Request =
   | submit(TaxReturn)
   | next(timeout: Duration)
   | finish(case: CaseId, outcome: Outcome)
+  | reply(reference: Reference, text: NoteText)
   | backlog
 
 // Returns the token in a connection's first line.
@@ -35,11 +39,15 @@ pub fn parse(line: [u8]) -> Request {
   (word, argument) = line.cut(' ')
   command = word.utf8() else fail Rejection.unknown
   match command {
-    "SUBMIT" => :submit(parse_submission(argument else fail Rejection.bad))
+    "SUBMIT" => :submit(parse_submission(argument))
     "NEXT" => :next(parse_timeout(argument))
     "RESOLVE" => :finish(parse_case(argument), :resolved)
     "ESCALATE" => :finish(parse_case(argument), :escalated)
     "HANDBACK" => :finish(parse_case(argument), :handed_back)
+    "REPLY" => {
+      SentReply { reference, note } = parse_json<SentReply>(argument)
+      :reply(reference, NoteText(note))
+    }
     "BACKLOG" => if argument is none { :backlog } else { fail Rejection.bad }
     else => fail Rejection.unknown
   }
@@ -55,8 +63,13 @@ fn parse_case(argument: [u8]?) -> CaseId {
 }
 
 // Unknown fields are refused, so that a misspelled one can't change how a return is handled.
-fn parse_submission(text: [u8]) -> TaxReturn {
-  submission = json.decode_strict<Submission>(text) catch _ { fail Rejection.bad }
+fn parse_json<T: Json + Owned>(argument: [u8]?) -> T {
+  text = argument else fail Rejection.bad
+  json.decode_strict<T>(text) catch _ { fail Rejection.bad }
+}
+
+fn parse_submission(argument: [u8]?) -> TaxReturn {
+  submission = parse_json<Submission>(argument)
   Submission { reference, number, total, lines, required, attached, amends } = take submission
   TaxReturn { reference, number: TaxNumber(number), total, lines, required, attached, amends }
 }

@@ -8,6 +8,20 @@ test "a malformed return is refused" {
   expect parse("SUBMIT \{{fields}}") fails :bad
 }
 
+test "a malformed reply is refused" {
+  expect parse(`REPLY {"reference":"a","note":"` + "é".repeat(250) + `"}`) is :reply(_, _)
+  fields = each<Text>(
+    `"reference":"a"`,
+    `"note":"x"`,
+    `"reference":"","note":"x"`,
+    `"reference":"a","note":""`,
+    `"reference":"a","note":null`,
+    `"reference":"a","note":"x` + "é".repeat(250) + `"`,
+    `"reference":"a","note":"x","case":1`,
+  )
+  expect parse("REPLY \{{fields}}") fails :bad
+}
+
 test "no line makes the parser panic" (line: List<u8>) {
   _ = parse(line) catch _ { return }
 }
@@ -17,7 +31,7 @@ test "a line is unknown just when its first word isn't a command" (
   other: List<u8>,
   rest: List<u8>,
 ) {
-  commands: List<Text> = ["SUBMIT", "NEXT", "RESOLVE", "ESCALATE", "HANDBACK", "BACKLOG"]
+  commands: List<Text> = ["SUBMIT", "NEXT", "RESOLVE", "ESCALATE", "HANDBACK", "REPLY", "BACKLOG"]
   for command in commands {
     _ = parse(concat([command, " ", rest])) catch reason {
       expect reason == :bad

@@ -10,3 +10,5 @@ pub type Rejection =
   | holding      // This connection already holds a return.
   | not_held     // This connection doesn't hold that case.
   | escalated    // The return has been escalated already, and there's nobody above a senior.
+  | no_return    // No return with that reference has been received.
+  | settled      // The return was clean, or has been resolved.

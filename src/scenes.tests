@@ -71,6 +71,23 @@ pub fn submit(reference: Str, number: Str, faults: [Reason], amends: Str? = none
   expect send("office", submission(reference, number, faults, amends)).starts_with("OK ")
 }
 
+pub fn reply_line(reference: Str, note: Str) -> Text {
+  "REPLY {json.object().put("reference", reference).put("note", note).finish()}"
+}
+
+pub fn reply(reference: Str, note: Str) {
+  expect send("office", reply_line(reference, note)) == "OK"
+}
+
+// Returns the notes in a handout or a reply to NOTES, each as "kind by text".
+pub fn notes_in(shown: Str) -> List<Text> fails json.Error {
+  fields = json.parse(shown.strip_prefix("OK ") else panic("the reply is {shown}"))
+  notes = fields.root().get("notes") else return []
+  notes.items().map(note => {
+    "{note.at("kind").text()} {note.at("by").text()} {note.at("text").text()}"
+  })
+}
+
 // Returns the case in a reply to NEXT.
 pub fn case_in(reply: Str) -> Int? fails json.Error {
   if reply == "NONE" { return none }
