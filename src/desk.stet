@@ -12,6 +12,9 @@ import ./rejection { Rejection }
 import ./tax_number { Register, TaxNumber, TaxpayerId }
 import ./tax_return { TaxReturn }
 
+// A change has to fit in the memory of the connection that makes it, or that logs its events.
+pub const rows_per_change = 500
+
 // One connection. An examiner who connects twice is treated as two examiners.
 pub type SeatId = distinct Int
 
@@ -53,6 +56,9 @@ pub type Desk {
 
   // Each unresolved return's notes, numbered from 0 in the order that they were added.
   notes: store.Table<(CaseId, Int), Note> = store.Table(),
+
+  // The resolved returns that had too many notes for one change to drop.
+  half_dropped: store.Table<CaseId, ()> = store.Table(),
 
   // A hold lasts no longer than its connection, so it isn't saved.
   holds: store.Table<SeatId, Hold, store.Unsaved, HoldIndexes> = store.Table(),
@@ -434,7 +440,7 @@ pub fn Desk.finish(edit self, seat: SeatId, case: CaseId, outcome: Outcome) {
   match outcome {
     :resolved => {
       @backlog.remove(case)
-      _ = @notes.remove_range(:under(case))
+      @drop_notes(case)
     }
     :escalated => {
       var filing = @unresolved_filing(case)
@@ -472,6 +478,23 @@ pub fn Desk.reply(edit self, reference: Reference, take reply: Note) -> CaseId {
 pub fn Desk.held_note(self, seat: SeatId, number: Int) -> Note? {
   hold = try @holds.get(seat)
   @notes.get((hold.case, number))
+}
+
+fn Desk.drop_notes(edit self, case: CaseId) {
+  dropped = @notes.remove_range(:under(case), limit: rows_per_change)
+  if dropped.size < rows_per_change {
+    @half_dropped.remove(case)
+  } else {
+    @half_dropped.put(case, ())
+  }
+}
+
+pub fn Desk.has_leftover_notes(self) -> Bool { @half_dropped.size() > 0 }
+
+// Drops some more of the notes that resolved returns have left behind.
+pub fn Desk.drop_leftover_notes(edit self) {
+  case = @half_dropped.all().limit(1).keys().first() else return
+  @drop_notes(case)
 }
 
 // ## Events for the log

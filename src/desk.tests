@@ -193,13 +193,21 @@ test "the store refuses to bring back a resolved return" {
   expect not would_save(resolved, desk)
 }
 
-test "resolving a return drops its notes, and no other's" {
+test "resolving a return drops its notes, however many, and no other's" {
   (desk_before, case) = desk_with_one_return()
   var desk = copy desk_before
+  count = each(1, rows_per_change - 1, rows_per_change, 2 * rows_per_change + 1)
   written = Note { kind: :reply, by: "office", at: Moment.epoch(), text: note.NoteText("x") }
-  _ = desk.reply("a", written)
+  for _ in 0..count { _ = desk.reply("a", written) }
   desk.notes.insert((CaseId(2), 0), written)
   _ = desk.serve([Waiter { seat: SeatId(1), cleared: every_clearance[1] }])
   desk.finish(SeatId(1), case, :resolved)
+
+  for _ in 0..count / rows_per_change {
+    expect desk.has_leftover_notes()
+    desk.drop_leftover_notes()
+  }
+
+  expect not desk.has_leftover_notes()
   expect desk.notes.all().keys() == [(CaseId(2), 0)]
 }

@@ -8,6 +8,7 @@ import system
 import tasks
 import server/listener
 import server/saved_state
+import ./chores
 import ./desk { database }
 import ./lobby { Lobby, Room }
 import ./staff { Staff }
@@ -28,6 +29,7 @@ fn run_listener(address: net.Address, staff: Staff) {
     port => Console.line("listening on {address.line_with_port(port)}"),
     connection => talk.handle_connection(edit connection, staff),
     talk.send_goodbye,
+    background: chores.run,
   )
   if not has_listened { tasks.quit(1) }
 }
