@@ -23,8 +23,12 @@ const memory_per_examiner = 30 << 10
 const notes_per_piece = 16
 
 // However a connection ends, its Session is dropped, which puts back the return that it held.
-pub unique type Session { seat: SeatId, member: Member, examiner_count: Size }
-  cleanup leave(seat, member)
+pub unique type Session {
+  seat: SeatId,
+  member: Member,
+  examiner_count: Size,
+  notes_shown: Size = 0,  // How many of the held return's notes this connection has been sent.
+} cleanup leave(seat, member)
 
 pub fn Session.new(member: Member, examiner_count: Size) -> Session {
   Session { seat: Lobby.new_seat(), member, examiner_count }
@@ -71,18 +75,18 @@ fn serve_line() {
 }
 
 // Returns the reply, or the rest of it if it was long enough to send in pieces.
-pub fn Session.run(self, edit connection: listener.Connection, request: Request) -> Text {
+pub fn Session.run(edit self, edit connection: listener.Connection, request: Request) -> Text {
   // A member does only what their rights allow, and only an examiner is shown a number.
-  claim before Session.submit(_, _) { @member.rights.submits }
-  claim before Session.reply(_, _, _) { @member.rights.submits }
-  claim before backlog.describe(_) { @member.rights.supervises }
-  claim before handout.describe(_, _, _) { not @member.rights.examines.is_empty() }
+  claim before Session.submit(_, _) { old @member.rights.submits }
+  claim before Session.reply(_, _, _) { old @member.rights.submits }
+  claim before backlog.describe(_) { old @member.rights.supervises }
+  claim before handout.describe(_, _, _) { not old @member.rights.examines.is_empty() }
 
   // They're logged under their own name, and wait at their own seat with their own clearance.
-  claim before Desk.note(_, entry) { entry.by.name == @member.name }
-  claim before lobby.log_handout(_, by) { by.name == @member.name }
+  claim before Desk.note(_, entry) { entry.by.name == old @member.name }
+  claim before lobby.log_handout(_, by) { by.name == old @member.name }
   claim before Lobby.join(waiter) {
-    waiter.seat == @seat and waiter.cleared == @member.rights.clearance()
+    waiter.seat == old @seat and waiter.cleared == old @member.rights.clearance()
   }
 
   if not is_allowed(@member.rights, request) { fail Rejection.forbidden }
@@ -91,6 +95,10 @@ pub fn Session.run(self, edit connection: listener.Connection, request: Request)
     :next(timeout) => @next(edit connection, timeout)
     :finish(case, outcome) => @finish(case, outcome)
     :reply(reference, text) => @reply(reference, text)
+    :notes(case) => {
+      count = database.state().held_filing(@seat, case).note_count
+      @show_notes(edit connection, "OK \{", count)
+    }
     :backlog => "OK {backlog.describe(backlog.tally(database.state()))}"
   }
 }
@@ -98,7 +106,7 @@ pub fn Session.run(self, edit connection: listener.Connection, request: Request)
 fn is_allowed(rights: Rights, request: Request) -> Bool {
   match request {
     :submit(_) | :reply(_, _) => rights.submits
-    :next(_) | :finish(_, _) => rights.is_examiner()
+    :next(_) | :finish(_, _) | :notes(_) => rights.is_examiner()
     :backlog => rights.supervises
   }
 }
@@ -140,12 +148,13 @@ fn Session.reply(self, reference: Reference, text: NoteText) -> Text {
   "OK"
 }
 
-fn Session.next(self, edit connection: listener.Connection, timeout: Duration) -> Text {
+fn Session.next(edit self, edit connection: listener.Connection, timeout: Duration) -> Text {
   if database.state().is_holding(@seat) { fail Rejection.holding }
   waiter = Waiter { seat: @seat, cleared: @member.rights.clearance() }
   lobby.wait_in_line(edit connection, waiter, timeout, serve_line)
 
   (case, filing) = database.state().held_by(@seat) else return "NONE"
+  @notes_shown = 0
   lobby.log_handout(case, @member)
   described = "OK {handout.describe(case, filing, database.state().taxpayers)}"
   if filing.note_count == 0 { return described }
@@ -155,7 +164,7 @@ fn Session.next(self, edit connection: listener.Connection, timeout: Duration) -
 // Ends the JSON object that `opening` begins with the held return's first `count` notes. Sends all
 // but the last piece of that, which it returns.
 fn Session.show_notes(
-  self,
+  edit self,
   edit connection: listener.Connection,
   opening: Str,
   count: Size,
@@ -171,6 +180,7 @@ fn Session.show_notes(
     }
   }
 
+  @notes_shown = count
   "{piece}]}"
 }
 
@@ -186,7 +196,7 @@ fn Session.finish(self, case: CaseId, outcome: Outcome) -> Text {
   }
 
   change_holds(desk => {
-    desk.finish(@seat, case, outcome)
+    desk.finish(@seat, case, outcome, @notes_shown)
     desk.note(Entry { event, case, by: @member })
   })
 

@@ -397,6 +397,11 @@ pub fn Desk.held_by(self, seat: SeatId) -> (CaseId, Filing)? {
   (hold.case, @unresolved_filing(hold.case))
 }
 
+pub fn Desk.held_filing(self, seat: SeatId, case: CaseId) -> Filing {
+  if @holds.get(seat)?.case != case { fail Rejection.not_held }
+  @unresolved_filing(case)
+}
+
 // ## Ending a hold
 
 // Returns the case that the seat held, which keeps its place in the queue.
@@ -410,12 +415,21 @@ pub fn Desk.release(edit self, seat: SeatId) -> CaseId? {
   hold.case
 }
 
-// Only a resolved return leaves the backlog. Any other keeps its place.
-pub fn Desk.finish(edit self, seat: SeatId, case: CaseId, outcome: Outcome) {
-  // Its holder can always finish with a return, except by escalating it twice. Nobody else can.
+// Only a resolved return leaves the backlog. Any other keeps its place. The holder has been shown
+// the return's first `notes_shown` notes.
+pub fn Desk.finish(edit self, seat: SeatId, case: CaseId, outcome: Outcome, notes_shown: Size = 0) {
+  // Its holder can always finish with a return, except by escalating it twice, or by resolving it
+  // with a note unread. Nobody else can.
   spec is_holder = old @holds.row(seat)?.case == case
   spec is_escalated = old @backlog.row(case)?.needs.is_senior == true
-  claim succeeds == (is_holder and not (outcome is :escalated and is_escalated))
+  spec is_read = old @backlog.row(case) is some(filing) and filing.note_count <= notes_shown
+  claim succeeds
+    == (is_holder and match outcome {
+      :resolved => is_read
+      :escalated => not is_escalated
+      :handed_back => true
+    })
+
   claim if succeeds { @holds.row(seat) is none } else { identical(self, old self) }
   claim @keeps_holds_but(old self, seat)
 
@@ -436,14 +450,14 @@ pub fn Desk.finish(edit self, seat: SeatId, case: CaseId, outcome: Outcome) {
 
   claim if (old self).is_valid() { @is_valid() and @follows_history(old self) }
 
-  if @holds.get(seat)?.case != case { fail Rejection.not_held }
+  var filing = @held_filing(seat, case)
   match outcome {
     :resolved => {
+      if filing.note_count > notes_shown { fail Rejection.unread }
       @backlog.remove(case)
       @drop_notes(case)
     }
     :escalated => {
-      var filing = @unresolved_filing(case)
       if filing.needs.is_senior { fail Rejection.escalated }
       filing.needs.is_senior = true
       @backlog.put(case, filing)

@@ -201,7 +201,7 @@ test "resolving a return drops its notes, however many, and no other's" {
   for _ in 0..count { _ = desk.reply("a", written) }
   desk.notes.insert((CaseId(2), 0), written)
   _ = desk.serve([Waiter { seat: SeatId(1), cleared: every_clearance[1] }])
-  desk.finish(SeatId(1), case, :resolved)
+  desk.finish(SeatId(1), case, :resolved, notes_shown: count)
 
   for _ in 0..count / rows_per_change {
     expect desk.has_leftover_notes()

@@ -28,6 +28,7 @@ pub type Request =
   | next(timeout: Duration)
   | finish(case: CaseId, outcome: Outcome)
   | reply(reference: Reference, text: NoteText)
+  | notes(case: CaseId)
   | backlog
 
 // Returns the token in a connection's first line.
@@ -48,6 +49,7 @@ pub fn parse(line: [u8]) -> Request {
       SentReply { reference, note } = parse_json<SentReply>(argument)
       :reply(reference, NoteText(note))
     }
+    "NOTES" => :notes(parse_case(argument))
     "BACKLOG" => if argument is none { :backlog } else { fail Rejection.bad }
     else => fail Rejection.unknown
   }

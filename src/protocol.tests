@@ -31,7 +31,9 @@ test "a line is unknown just when its first word isn't a command" (
   other: List<u8>,
   rest: List<u8>,
 ) {
-  commands: List<Text> = ["SUBMIT", "NEXT", "RESOLVE", "ESCALATE", "HANDBACK", "REPLY", "BACKLOG"]
+  commands: List<Text> = [
+    "SUBMIT", "NEXT", "RESOLVE", "ESCALATE", "HANDBACK", "REPLY", "NOTES", "BACKLOG",
+  ]
   for command in commands {
     _ = parse(concat([command, " ", rest])) catch reason {
       expect reason == :bad

@@ -12,3 +12,4 @@ pub type Rejection =
   | escalated    // The return has been escalated already, and there's nobody above a senior.
   | no_return    // No return with that reference has been received.
   | settled      // The return was clean, or has been resolved.
+  | unread       // The return has a reply that this connection hasn't been shown.

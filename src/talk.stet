@@ -31,8 +31,8 @@ pub fn handle_connection(edit connection: listener.Connection, staff: Staff) {
 
   connection.send("OK\n")
   connection.idle_timeout = signed_in_timeout
-  session = Session(member, staff.examiner_count)
-  answer_requests(edit connection, session) catch reason {
+  var session = Session(member, staff.examiner_count)
+  answer_requests(edit connection, edit session) catch reason {
     if reason is :aborted | :stopped(_) { fail reason }
     connection.send(goodbye(reason))
   }
@@ -43,7 +43,7 @@ pub fn handle_connection(edit connection: listener.Connection, staff: Staff) {
   _ = take session
 }
 
-fn answer_requests(edit connection: listener.Connection, session: Session) {
+fn answer_requests(edit connection: listener.Connection, edit session: Session) {
   loop {
     connection.mark_idle()  // A shutdown doesn't wait for a connection that is between requests.
     line = connection.read_line(max_line_size)
