@@ -59,10 +59,11 @@ fn release(seat: SeatId, member: Member) {
 }
 
 // Whatever `apply` frees is handed out in the same change, so no later request can get in between.
-fn change_holds(apply: pure fn(edit Desk) fails Rejection uses nothing) {
+// It's given the time of the change.
+fn change_holds(apply: pure fn(edit Desk, Moment) fails Rejection uses nothing) {
   drained = lobby.change_desk((desk, tx, line) => {
     tx.allow_when_full()  // A desk that has no room for new returns still has to be worked.
-    apply(edit desk)
+    apply(edit desk, tx.now)
     served = desk.serve(line.waiters)
     (desk.awaited_queues(line.waiters), served)
   })
@@ -71,7 +72,7 @@ fn change_holds(apply: pure fn(edit Desk) fails Rejection uses nothing) {
 }
 
 fn serve_line() {
-  change_holds(_ => {}) catch Rejection(_) { panic("serving refuses nothing") }
+  change_holds((_, _) => {}) catch Rejection(_) { panic("serving refuses nothing") }
 }
 
 // Returns the reply, or the rest of it if it was long enough to send in pieces.
@@ -94,6 +95,7 @@ pub fn Session.run(edit self, edit connection: listener.Connection, request: Req
     :submit(tax_return) => @submit(tax_return)
     :next(timeout) => @next(edit connection, timeout)
     :finish(case, outcome) => @finish(case, outcome)
+    :suspend(case, time, text) => @suspend(case, time, text)
     :reply(reference, text) => @reply(reference, text)
     :notes(case) => {
       count = database.state().held_filing(@seat, case).note_count
@@ -106,7 +108,7 @@ pub fn Session.run(edit self, edit connection: listener.Connection, request: Req
 fn is_allowed(rights: Rights, request: Request) -> Bool {
   match request {
     :submit(_) | :reply(_, _) => rights.submits
-    :next(_) | :finish(_, _) | :notes(_) => rights.is_examiner()
+    :next(_) | :finish(_, _) | :suspend(_, _, _) | :notes(_) => rights.is_examiner()
     :backlog => rights.supervises
   }
 }
@@ -137,14 +139,15 @@ fn Session.submit(self, tax_return: TaxReturn) -> Text {
 
 fn Session.reply(self, reference: Reference, text: NoteText) -> Text {
   has_room = @has_room()
-  lobby.change_desk((desk, tx, _) => {
+  lobby.change_desk((desk, tx, line) => {
     case = desk.reply(reference, Note { kind: :reply, by: @member.name, at: tx.now, text })
     if not has_room { fail memory_is_full() }
 
     desk.note(Entry { event: :replied, case, by: @member })
-    ((), [])
+    ((), if desk.is_wanted(case, line.waiters) { desk.serve(line.waiters) } else { [] })
   })
 
+  lobby.notice_arrivals()
   "OK"
 }
 
@@ -195,9 +198,23 @@ fn Session.finish(self, case: CaseId, outcome: Outcome) -> Text {
     :handed_back => :handed_back
   }
 
-  change_holds(desk => {
+  change_holds((desk, _) => {
     desk.finish(@seat, case, outcome, @notes_shown)
     desk.note(Entry { event, case, by: @member })
+  })
+
+  "OK"
+}
+
+fn Session.suspend(self, case: CaseId, time: Duration, text: NoteText) -> Text {
+  // Until the desk has accepted it, the case might be an identification number.
+  claim before Desk.note(_, entry) { Desk.suspend(case: entry.case) returned _ }
+  claim before Desk.note(_, entry) { entry.by.name == @member.name }
+
+  change_holds((desk, now) => {
+    why = Note { kind: :suspended, by: @member.name, at: now, text }
+    desk.suspend(@seat, case, now + time, why, @notes_shown)
+    desk.note(Entry { event: :suspended, case, by: @member })
   })
 
   "OK"

@@ -31,11 +31,17 @@ data Receipt { first_filer: TaxpayerId, amendments_wait_for: CaseId? }
 data Hold { case: CaseId, filers: Filers }
 
 // There's a queue for each clearance that a return can need, so an examiner's search never passes
-// over returns that they aren't cleared for.
-data BacklogIndexes { queue: store.Index<Clearance> }
+// over returns that they aren't cleared for. Nor does it pass over the suspended ones.
+data BacklogIndexes { queue: store.Index<Clearance>, suspended: store.Index<Clearance> }
 
 BacklogIndexes is store.Indexes<CaseId, Filing> {
-  fn add_keys(edit self, _case: CaseId, filing: Filing) { @queue.add(filing.needs) }
+  fn add_keys(edit self, _case: CaseId, filing: Filing) {
+    if filing.suspended_until is none {
+      @queue.add(filing.needs)
+    } else {
+      @suspended.add(filing.needs)
+    }
+  }
 }
 
 data HoldIndexes { taxpayer: store.Index<TaxpayerId> }
@@ -51,7 +57,7 @@ pub type Desk {
   pub readonly taxpayers: Register = Register(),
   receipts: store.Table<Reference, Receipt> = store.Table(),
 
-  // The unresolved returns, including those that are held.
+  // The unresolved returns, including those that are held or suspended.
   backlog: store.Table<CaseId, Filing, store.InMemory, BacklogIndexes> = store.Table(),
 
   // Each unresolved return's notes, numbered from 0 in the order that they were added.
@@ -59,6 +65,9 @@ pub type Desk {
 
   // The resolved returns that had too many notes for one change to drop.
   half_dropped: store.Table<CaseId, ()> = store.Table(),
+
+  // How many suspensions have ended, so that the lobby can tell when one has.
+  pub readonly comeback_count: Int = 0,
 
   // A hold lasts no longer than its connection, so it isn't saved.
   holds: store.Table<SeatId, Hold, store.Unsaved, HoldIndexes> = store.Table(),
@@ -249,6 +258,7 @@ fn Desk.is_held(self, taxpayer: TaxpayerId) -> Bool {
 fn Desk.is_eligible(self, filing: Filing) -> Bool {
   claim result == @is_free(filing)
 
+  if filing.suspended_until is not none { return false }
   if filing.waits_for is some(original) and @backlog.has(original) { return false }
   not @is_held(filing.filers.stated) and not @is_held(filing.filers.first)
 }
@@ -385,7 +395,8 @@ pub fn Desk.awaited_queues(self, line: [Waiter]) -> List<Clearance> {
   every_clearance.filter(needs => @first_cleared(line, needs) is not none)
 }
 
-// A new return changes no other's eligibility, so it's worth a search only if it can be taken.
+// A return that arrives or comes back changes no other's eligibility, so it's worth a search only
+// if it can be taken.
 pub fn Desk.is_wanted(self, case: CaseId, line: [Waiter]) -> Bool {
   @needs_if_eligible(case) is some(needs) and @first_cleared(line, needs) is not none
 }
@@ -468,6 +479,33 @@ pub fn Desk.finish(edit self, seat: SeatId, case: CaseId, outcome: Outcome, note
   @holds.remove(seat)
 }
 
+// ## Suspending
+
+// Ends the hold, and sets the return aside. It keeps its place.
+pub fn Desk.suspend(
+  edit self,
+  seat: SeatId,
+  case: CaseId,
+  until: Moment,
+  take why: Note,
+  notes_shown: Size,
+) {
+  var filing = @held_filing(seat, case)
+  if filing.note_count > notes_shown { fail Rejection.unread }
+  filing.suspended_until = until
+  @backlog.put(case, filing)
+  @add_note(case, why)
+  @holds.remove(seat)
+}
+
+fn Desk.end_suspension(edit self, case: CaseId) {
+  var filing = @unresolved_filing(case)
+  if filing.suspended_until is none { return }
+  filing.suspended_until = none
+  @backlog.put(case, filing)
+  @comeback_count += 1
+}
+
 // ## Notes
 
 fn Desk.add_note(edit self, case: CaseId, take added: Note) {
@@ -477,7 +515,8 @@ fn Desk.add_note(edit self, case: CaseId, take added: Note) {
   @backlog.put(case, filing)
 }
 
-// Adds a taxpayer's reply to the notes of the return with that reference, and returns its case.
+// Adds a taxpayer's reply to the notes of the return with that reference, and ends any suspension.
+// Returns its case.
 pub fn Desk.reply(edit self, reference: Reference, take reply: Note) -> CaseId {
   receipt = @receipts.get(reference) else fail Rejection.no_return
 
@@ -485,6 +524,7 @@ pub fn Desk.reply(edit self, reference: Reference, take reply: Note) -> CaseId {
   case = receipt.amendments_wait_for else fail Rejection.settled
   if @backlog.get(case)?.reference != reference { fail Rejection.settled }
   @add_note(case, reply)
+  @end_suspension(case)
   case
 }
 
@@ -534,9 +574,15 @@ pub fn Desk.forget_events_before(edit self, number: Int) {
 pub fn Desk.case_count(self) -> Size { @receipts.size() }
 
 pub fn Desk.count_unresolved(self, needs: Clearance) -> Int {
-  claim result == @queue_size(needs)
+  claim result == @queue_size(needs) + @suspended_size(needs)
 
-  @backlog.count_by(it => it.queue, needs)
+  @backlog.count_by(it => it.queue, needs) + @count_suspended(needs)
+}
+
+pub fn Desk.count_suspended(self, needs: Clearance) -> Int {
+  claim result == @suspended_size(needs)
+
+  @backlog.count_by(it => it.suspended, needs)
 }
 
 // Returns what each held return needs.

@@ -25,7 +25,7 @@ spec fn Desk.awaits_original(self, filing: Filing) -> Bool {
 }
 
 spec fn Desk.is_free(self, filing: Filing) -> Bool {
-  not @awaits_original(filing) and every seat: SeatId {
+  filing.suspended_until is none and not @awaits_original(filing) and every seat: SeatId {
     if @holds.row(seat) is some(hold) { not share_a_taxpayer(hold.filers, filing.filers) }
   }
 }
@@ -61,6 +61,10 @@ spec fn Desk.keeps_holds_but(self, before: Desk, seat: SeatId) -> Bool {
 // The store stops counting at a size that no memory could hold.
 pub spec fn Desk.queue_size(self, needs: Clearance) -> Int {
   min(@backlog.rows_with(it => it.queue, needs).size(), 1 << 50)
+}
+
+pub spec fn Desk.suspended_size(self, needs: Clearance) -> Int {
+  min(@backlog.rows_with(it => it.suspended, needs).size(), 1 << 50)
 }
 
 // ## What every change keeps true

@@ -16,6 +16,7 @@ pub type Event =
   | escalated
   | handed_back
   | abandoned
+  | suspended
   | replied
 
 pub data Entry { event: Event, case: CaseId, by: Member }
@@ -28,6 +29,7 @@ table message(event: Event) -> LogLine {
   :escalated   => "escalated"
   :handed_back => "handed back"
   :abandoned   => "returned on disconnect"
+  :suspended   => "suspended"
   :replied     => "reply received"
 }
 

@@ -25,6 +25,7 @@ pub data Filing {
   waits_for: CaseId?,
 
   note_count: Size = 0,
+  suspended_until: Moment? = none,
 }
 
 pub fn Filing.is_flagged(self) -> Bool { not @needs.reasons.is_empty() }

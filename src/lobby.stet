@@ -28,6 +28,7 @@ pub shared port Lobby = Room {
   set_ready,
   cases_seen,
   set_cases_seen,
+  see_comebacks,
   events_logged,
   count_logged_event,
 }
@@ -45,7 +46,8 @@ pub type Room {
   // For each of `every_clearance`, whether its queue may have an eligible return. Finding that out
   // means passing over the ineligible ones, which is too slow to do for each waiter.
   ready_queues: List<Bool> = List.filled(every_clearance.size, false),
-  cases_seen: Size = 0,  // How many returns `ready_queues` takes into account.
+  cases_seen: Size = 0,     // How many returns `ready_queues` takes into account.
+  comebacks_seen: Int = 0,  // And how many ends of suspensions.
 
   events_logged: Int = 0,  // The number of the last of the desk's events that's in the log.
 }
@@ -118,6 +120,11 @@ fn Room.cases_seen(self) -> Size { @cases_seen }
 
 fn Room.set_cases_seen(edit self, count: Size) { @cases_seen = count }
 
+// Returns whether any of them is new.
+fn Room.see_comebacks(edit self, count: Int) -> Bool {
+  replace(edit @comebacks_seen, count) != count
+}
+
 fn Room.events_logged(self) -> Int { @events_logged }
 
 fn Room.count_logged_event(edit self) { @events_logged += 1 }
@@ -183,9 +190,11 @@ pub fn refresh(drained: [Clearance] = []) {
   }
 }
 
-// A new return changes no other's eligibility, so this looks only at the new ones.
+// A new return changes no other's eligibility, so this looks only at the new ones. But one
+// that's back from a suspension may be anywhere in its queue.
 pub fn notice_arrivals() {
   state = database.state()
+  if Lobby.see_comebacks(state.comeback_count) { refresh() }
   for seen in Lobby.cases_seen()..state.case_count() {
     needs = state.needs_if_eligible(CaseId(seen + 1)) else continue
     queue = every_clearance.find(needs) else panic("every clearance is listed")
@@ -242,7 +251,7 @@ fn wait_to_be_served(
     timeout,
     waiters.WaitOptions { max_keys: keys.size },
     query => {
-      notice_arrivals()  // A return may have been saved although its connection failed.
+      notice_arrivals()  // A return or a reply may have been saved although its connection failed.
       Lobby.answer_waiter(query, is_served(waiter))
     },
     _ => {

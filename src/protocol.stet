@@ -7,6 +7,7 @@ import ./tax_number { TaxNumber }
 import ./tax_return { TaxReturn }
 
 const max_number_size = 64
+const max_suspension_seconds = 31_536_000
 
 type WrittenNumber = Text where it.size <= max_number_size
 
@@ -21,12 +22,17 @@ data Submission is Json {
   amends: Reference?,
 }
 
+type WrittenCase = Int where it >= 0
+type SuspensionSeconds = Int where 1 <= it <= max_suspension_seconds
+
+data SentSuspension is Json { case: WrittenCase, seconds: SuspensionSeconds, note: WrittenNote }
 data SentReply is Json { reference: Reference, note: WrittenNote }
 
 pub type Request =
   | submit(TaxReturn)
   | next(timeout: Duration)
   | finish(case: CaseId, outcome: Outcome)
+  | suspend(case: CaseId, time: Duration, text: NoteText)
   | reply(reference: Reference, text: NoteText)
   | notes(case: CaseId)
   | backlog
@@ -45,6 +51,10 @@ pub fn parse(line: [u8]) -> Request {
     "RESOLVE" => :finish(parse_case(argument), :resolved)
     "ESCALATE" => :finish(parse_case(argument), :escalated)
     "HANDBACK" => :finish(parse_case(argument), :handed_back)
+    "SUSPEND" => {
+      SentSuspension { case, seconds, note } = parse_json<SentSuspension>(argument)
+      :suspend(CaseId(case), Duration.from_seconds(seconds), NoteText(note))
+    }
     "REPLY" => {
       SentReply { reference, note } = parse_json<SentReply>(argument)
       :reply(reference, NoteText(note))

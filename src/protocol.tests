@@ -8,6 +8,21 @@ test "a malformed return is refused" {
   expect parse("SUBMIT \{{fields}}") fails :bad
 }
 
+test "a malformed suspension is refused" {
+  fields = each(
+    `"seconds":1,"note":"x"`,
+    `"case":1,"note":"x"`,
+    `"case":1,"seconds":1`,
+    `"case":-1,"seconds":1,"note":"x"`,
+    `"case":"1","seconds":1,"note":"x"`,
+    `"case":1,"seconds":-1,"note":"x"`,
+    `"case":1,"seconds":1.5,"note":"x"`,
+    `"case":1,"seconds":99999999999999999999,"note":"x"`,
+    `"case":1,"seconds":1,"note":"x","days":1`,
+  )
+  expect parse("SUSPEND \{{fields}}") fails :bad
+}
+
 test "a malformed reply is refused" {
   expect parse(`REPLY {"reference":"a","note":"` + "é".repeat(250) + `"}`) is :reply(_, _)
   fields = each<Text>(
@@ -32,7 +47,7 @@ test "a line is unknown just when its first word isn't a command" (
   rest: List<u8>,
 ) {
   commands: List<Text> = [
-    "SUBMIT", "NEXT", "RESOLVE", "ESCALATE", "HANDBACK", "REPLY", "NOTES", "BACKLOG",
+    "SUBMIT", "NEXT", "RESOLVE", "ESCALATE", "HANDBACK", "SUSPEND", "REPLY", "NOTES", "BACKLOG",
   ]
   for command in commands {
     _ = parse(concat([command, " ", rest])) catch reason {

@@ -71,6 +71,14 @@ pub fn submit(reference: Str, number: Str, faults: [Reason], amends: Str? = none
   expect send("office", submission(reference, number, faults, amends)).starts_with("OK ")
 }
 
+pub fn suspend_line(case: Int, seconds: Int, note: Str) -> Text {
+  "SUSPEND {json.object().put("case", case).put("seconds", seconds).put("note", note).finish()}"
+}
+
+pub fn suspend(examiner: Str, case: Int, seconds: Int, note: Str) {
+  expect send(examiner, suspend_line(case, seconds, note)) == "OK"
+}
+
 pub fn reply_line(reference: Str, note: Str) -> Text {
   "REPLY {json.object().put("reference", reference).put("note", note).finish()}"
 }

@@ -17,10 +17,10 @@ test "a supervisor sees the backlog by reason" {
     expect send("ann", "NEXT\nRESOLVE 1\nNEXT\nESCALATE 2\nNEXT").contains(`"case":3`)
 
     expect send("sue", "BACKLOG")
-      == `OK {"all":{"unresolved":3,"held":1,"escalated":1},`
-        + `"bad_number":{"unresolved":1,"held":1,"escalated":0},`
-        + `"mismatched_totals":{"unresolved":3,"held":1,"escalated":1},`
-        + `"missing_schedule":{"unresolved":1,"held":0,"escalated":1}}`
+      == `OK {"all":{"unresolved":3,"held":1,"escalated":1,"suspended":0},`
+        + `"bad_number":{"unresolved":1,"held":1,"escalated":0,"suspended":0},`
+        + `"mismatched_totals":{"unresolved":3,"held":1,"escalated":1,"suspended":0},`
+        + `"missing_schedule":{"unresolved":1,"held":0,"escalated":1,"suspended":0}}`
     expect send(each("office", "bo"), "BACKLOG") == "ERR forbidden"
     expect send("sue", "NEXT") == "ERR forbidden"
   })
