@@ -2,39 +2,70 @@
 import error
 import tasks
 import server/listener
-import ./desk { database }
-import ./event_log
+import ./desk { database, rows_per_change }
+import ./event_log { Entry }
 import ./lobby
 import ./rejection { Rejection }
 
-const interval = 250ms
+// A suspension has to end within a second of its time, even if the clock is changed.
+const interval = 200ms
 
 // The store refuses every change while its disk is failing, and each refusal is logged.
 const retry_delay = 1s
 
+// Ends every suspension that fell due while the server was stopped. Call this before it listens.
+pub fn catch_up() {
+  loop {
+    has_more = end_some_suspensions() catch failure {
+      if tasks.sleep(pause_after(failure)) is :woke { continue } else { tasks.quit(1) }
+    }
+
+    if not has_more { return }
+  }
+}
+
 // Does the chores as they come up, until the server stops.
 pub fn run() {
   while not listener.is_stopping() {
-    delay = do_next_chore() catch e { pause_after(e) }
+    delay = do_chores() catch failure { pause_after(failure) }
     if tasks.sleep(delay) is not :woke { return }
   }
 }
 
-// Returns how long to wait before looking for another.
-fn do_next_chore() -> Duration {
-  if not database.state().has_leftover_notes() { return interval }
-  lobby.change_desk((desk, tx, _) => {
-    tx.allow_when_full()
-    desk.drop_leftover_notes()
-    ((), [])
-  }) catch Rejection(_) {
-    panic("a chore is never rejected")
-  }
-
-  0s
+// Returns how long to wait before looking for more.
+fn do_chores() -> Duration {
+  if end_some_suspensions() or drop_some_notes() { 0s } else { interval }
 }
 
 fn pause_after(failure: error.Error) -> Duration {
   event_log.record_failed_change(failure)
   retry_delay
+}
+
+// Returns whether more may be due.
+fn end_some_suspensions() -> Bool {
+  if not database.state().has_overdue(Clock.now()) { return false }
+  count = lobby.change_desk((desk, tx, line) => {
+    tx.allow_when_full()
+    cases = desk.expire(tx.now)
+    for case in cases { desk.note(Entry { event: :expired, case, by: none }) }
+    (cases.size, desk.serve(line.waiters))
+  }) catch Rejection(_) {
+    panic("a chore is never rejected")
+  }
+
+  lobby.notice_arrivals()
+  count == rows_per_change
+}
+
+// Returns whether there were any to drop.
+fn drop_some_notes() -> Bool {
+  if not database.state().has_leftover_notes() { return false }
+  lobby.change_desk((desk, tx, _) => {
+    tx.allow_when_full()
+    desk.drop_leftover_notes()
+    (true, [])
+  }) catch Rejection(_) {
+    panic("a chore is never rejected")
+  }
 }

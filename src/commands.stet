@@ -84,7 +84,7 @@ pub fn Session.run(edit self, edit connection: listener.Connection, request: Req
   claim before handout.describe(_, _, _) { not old @member.rights.examines.is_empty() }
 
   // They're logged under their own name, and wait at their own seat with their own clearance.
-  claim before Desk.note(_, entry) { entry.by.name == old @member.name }
+  claim before Desk.note(_, entry) { entry.by?.name == old @member.name }
   claim before lobby.log_handout(_, by) { by.name == old @member.name }
   claim before Lobby.join(waiter) {
     waiter.seat == old @seat and waiter.cleared == old @member.rights.clearance()
@@ -190,7 +190,7 @@ fn Session.show_notes(
 fn Session.finish(self, case: CaseId, outcome: Outcome) -> Text {
   // Until the desk has accepted it, the case might be an identification number.
   claim before Desk.note(_, entry) { Desk.finish(case: entry.case) returned _ }
-  claim before Desk.note(_, entry) { entry.by.name == @member.name }
+  claim before Desk.note(_, entry) { entry.by?.name == @member.name }
 
   event: Event = match outcome {
     :resolved => :resolved
@@ -209,7 +209,7 @@ fn Session.finish(self, case: CaseId, outcome: Outcome) -> Text {
 fn Session.suspend(self, case: CaseId, time: Duration, text: NoteText) -> Text {
   // Until the desk has accepted it, the case might be an identification number.
   claim before Desk.note(_, entry) { Desk.suspend(case: entry.case) returned _ }
-  claim before Desk.note(_, entry) { entry.by.name == @member.name }
+  claim before Desk.note(_, entry) { entry.by?.name == @member.name }
 
   change_holds((desk, now) => {
     why = Note { kind: :suspended, by: @member.name, at: now, text }

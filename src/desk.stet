@@ -32,14 +32,19 @@ data Hold { case: CaseId, filers: Filers }
 
 // There's a queue for each clearance that a return can need, so an examiner's search never passes
 // over returns that they aren't cleared for. Nor does it pass over the suspended ones.
-data BacklogIndexes { queue: store.Index<Clearance>, suspended: store.Index<Clearance> }
+data BacklogIndexes {
+  queue: store.Index<Clearance>,
+  suspended: store.Index<Clearance>,
+  due: store.Index<Moment>,
+}
 
 BacklogIndexes is store.Indexes<CaseId, Filing> {
   fn add_keys(edit self, _case: CaseId, filing: Filing) {
-    if filing.suspended_until is none {
-      @queue.add(filing.needs)
-    } else {
+    if filing.suspended_until is some(until) {
       @suspended.add(filing.needs)
+      @due.add(until)
+    } else {
+      @queue.add(filing.needs)
     }
   }
 }
@@ -496,6 +501,20 @@ pub fn Desk.suspend(
   @backlog.put(case, filing)
   @add_note(case, why)
   @holds.remove(seat)
+}
+
+// A change's time is rounded down to a millisecond, so a suspension lasts until that has passed.
+fn Desk.overdue(self, now: Moment, limit: Size) -> List<CaseId> {
+  @backlog.all_by(it => it.due).before(now).limit(limit).keys()
+}
+
+pub fn Desk.has_overdue(self, now: Moment) -> Bool { not @overdue(now, limit: 1).is_empty() }
+
+// Ends the suspensions whose time is up, or as many as one change may, and returns their cases.
+pub fn Desk.expire(edit self, now: Moment) -> List<CaseId> {
+  cases = @overdue(now, rows_per_change)
+  for case in cases { @end_suspension(case) }
+  cases
 }
 
 fn Desk.end_suspension(edit self, case: CaseId) {

@@ -18,8 +18,10 @@ pub type Event =
   | abandoned
   | suspended
   | replied
+  | expired
 
-pub data Entry { event: Event, case: CaseId, by: Member }
+// An expiry is nobody's doing.
+pub data Entry { event: Event, case: CaseId, by: Member? }
 
 table message(event: Event) -> LogLine {
   :flagged     => "flagged"
@@ -31,11 +33,16 @@ table message(event: Event) -> LogLine {
   :abandoned   => "returned on disconnect"
   :suspended   => "suspended"
   :replied     => "reply received"
+  :expired     => "expired"
 }
 
 pub fn record(entry: Entry) {
   Entry { event, case, by } = entry
-  logging.log(:info, message(event), [("by", "{by.name}")], [("case", Int(case))])
+  match by {
+    some(member) =>
+      logging.log(:info, message(event), [("by", "{member.name}")], [("case", Int(case))])
+    none => logging.log(:info, message(event), [], [("case", Int(case))])
+  }
 }
 
 pub fn record_refused_sign_in(reason: Rejection) {

@@ -21,6 +21,7 @@ data Options is cli.Cli {
 }
 
 fn run_listener(address: net.Address, staff: Staff) {
+  chores.catch_up()
   lobby.open()
   has_listened = listener.serve(
     address.host,

@@ -108,3 +108,11 @@ pub fn next_case(examiner: Str) -> Int? { case_in(send(examiner, "NEXT 0")) }
 pub fn start_waiting(examiners: [Str]) {
   for examiner in examiners { expect send(examiner, "NEXT") == "" }
 }
+
+// Returns the log's lines that are about a case, each as "case event by".
+pub fn events_in(log_lines: [Text]) -> List<Text> fails json.Error {
+  log_lines.filter(line => line.contains(`"case":`)).map(line => {
+    event = json.parse(line)
+    "{event.at("case").int()} {event.at("msg").text()} {event.at("by").opt_text() else ""}".trim_end()
+  })
+}

@@ -1,8 +1,7 @@
 // What the backlog and the log show, tested on the real main.
-import json
 import server/scenarios { checkpoint, close, send_sigterm, set_disk_fault, wait }
 import ./scenes { next_case, send, sign_in, start_waiting, submission, submit, taxpayers }
-import ./scenes { with_server }
+import ./scenes { events_in, with_server }
 
 with scenarios
 
@@ -23,14 +22,6 @@ test "a supervisor sees the backlog by reason" {
         + `"missing_schedule":{"unresolved":1,"held":0,"escalated":1,"suspended":0}}`
     expect send(each("office", "bo"), "BACKLOG") == "ERR forbidden"
     expect send("sue", "NEXT") == "ERR forbidden"
-  })
-}
-
-// Returns the log's lines that are about a case, each as "case event by".
-fn events_in(log_lines: [Text]) -> List<Text> {
-  log_lines.filter(line => line.contains(`"case":`)).map(line => {
-    event = json.parse(line)
-    "{event.at("case").int()} {event.at("msg").text()} {event.at("by").text()}"
   })
 }
 
