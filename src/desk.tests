@@ -54,8 +54,36 @@ fn serve_any_line(edit desk: Desk, edit model: Model, first: Int) {
   }
 }
 
+fn time_of(hour: Int) -> Moment { Moment.epoch() + 1h * hour }
+
+fn any_note(kind: note.Kind) -> Note {
+  Note { kind, by: "someone", at: Moment.epoch(), text: note.NoteText("x") }
+}
+
+fn reply_or_pass_time(edit desk: Desk, edit model: Model) {
+  if model.returns.is_empty() or Sim.below(3) == 0 {
+    model.pass_an_hour()
+    _ = desk.expire(time_of(model.hour) + 1ms)
+    return
+  }
+
+  at = Sim.below(model.returns.size)
+  if model.reply(at, "reply") {
+    expect Int(desk.reply("return {at}", any_note(:reply))) == at + 1
+  } else {
+    expect desk.reply("return {at}", any_note(:reply)) fails :settled
+  }
+}
+
 fn end_hold_in_any_way(edit desk: Desk, edit model: Model, seat: Int, at: Int) {
   case = CaseId(at + 1)
+  notes_shown = model.returns[at].notes.size
+  if Sim.below(4) == 0 {
+    hours = 1 + Sim.below(2)
+    desk.suspend(SeatId(seat), case, time_of(model.hour + hours), any_note(:suspended), notes_shown)
+    return model.suspend(at, hours, "suspended")
+  }
+
   edit held = model.returns[at]
   match Sim.below(5) {
     0 => expect desk.release(SeatId(seat)) == case
@@ -69,7 +97,7 @@ fn end_hold_in_any_way(edit desk: Desk, edit model: Model, seat: Int, at: Int) {
       held.is_escalated = true
     }
     else => {
-      desk.finish(SeatId(seat), case, :resolved)
+      desk.finish(SeatId(seat), case, :resolved, notes_shown)
       held.is_resolved = true
     }
   }
@@ -81,6 +109,7 @@ fn expect_counts(counts: json.Node, unresolved: [ModelReturn]) {
   expect counts.at("unresolved").int() == unresolved.size
   expect counts.at("held").int() == unresolved.count(each => each.holder is not none)
   expect counts.at("escalated").int() == unresolved.count(each => each.is_escalated)
+  expect counts.at("suspended").int() == unresolved.count(each => each.suspended_until is not none)
 }
 
 fn expect_backlog(desk: Desk, model: Model) {
@@ -96,6 +125,7 @@ test "the desk hands out what the model does, and loses no return" {
   simulate(() => {
     var desk = Desk(), model = Model {}
     for _ in 0..80 {
+      if Sim.below(4) == 0 { reply_or_pass_time(edit desk, edit model) }
       seat = Sim.below(seat_count)
       if Sim.below(4) == 0 {
         submit_any(edit desk, edit model)
@@ -112,6 +142,8 @@ test "the desk hands out what the model does, and loses no return" {
     }
 
     expect_backlog(desk, model)
+    expect desk.notes.size()
+      == model.returns.filter(each => each.is_open()).sum(each => each.notes.size)
   })
 }
 
@@ -197,7 +229,7 @@ test "resolving a return drops its notes, however many, and no other's" {
   (desk_before, case) = desk_with_one_return()
   var desk = copy desk_before
   count = each(1, rows_per_change - 1, rows_per_change, 2 * rows_per_change + 1)
-  written = Note { kind: :reply, by: "office", at: Moment.epoch(), text: note.NoteText("x") }
+  written = any_note(:reply)
   for _ in 0..count { _ = desk.reply("a", written) }
   desk.notes.insert((CaseId(2), 0), written)
   _ = desk.serve([Waiter { seat: SeatId(1), cleared: every_clearance[1] }])

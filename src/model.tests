@@ -14,6 +14,9 @@ pub data ModelReturn {
   is_escalated: Bool = false,
   is_resolved: Bool = false,
   holder: Int? = none,
+  suspended_until: Int? = none,  // an hour on the model's clock
+  notes: List<Text> = [],        // each as "kind by text"
+  has_unread_reply: Bool = false,
 }
 
 pub data ModelExaminer { seat: Int, cleared_for: List<Reason>, is_senior: Bool = false }
@@ -21,6 +24,7 @@ pub data ModelExaminer { seat: Int, cleared_for: List<Reason>, is_senior: Bool =
 pub data Model {
   returns: List<ModelReturn> = [],
   waiting: List<ModelExaminer> = [],  // The first has waited longest.
+  hour: Int = 0,
 }
 
 pub fn ModelReturn.is_open(self) -> Bool { not @faults.is_empty() and not @is_resolved }
@@ -65,7 +69,9 @@ pub fn Model.is_eligible(self, at: Int) -> Bool {
     }
   }
 
-  @returns[at].is_open() and not @originals(at).any(original => original.is_open())
+  @returns[at].is_open()
+    and @returns[at].suspended_until is none
+    and not @originals(at).any(original => original.is_open())
 }
 
 pub fn Model.hand_out(edit self, seat: Int, cleared_for: [Reason], is_senior: Bool) -> Int? {
@@ -73,6 +79,7 @@ pub fn Model.hand_out(edit self, seat: Int, cleared_for: [Reason], is_senior: Bo
   for at in 0..@returns.size {
     if examiner.is_cleared_for(@returns[at]) and @is_eligible(at) {
       @returns[at].holder = seat
+      @returns[at].has_unread_reply = false
       return at + 1
     }
   }
@@ -87,9 +94,33 @@ pub fn Model.serve(edit self) {
     place = @waiting.find_where(examiner => examiner.is_cleared_for(@returns[at])) else continue
     if @is_eligible(at) {
       @returns[at].holder = @waiting.remove(place).seat
+      @returns[at].has_unread_reply = false
       return @serve()
     }
   }
 }
 
 pub fn Model.held_by(self, seat: Int) -> Int? { @returns.find_where(held => held.holder == seat) }
+
+pub fn Model.suspend(edit self, at: Int, hours: Int, note: Str) {
+  @returns[at].holder = none
+  @returns[at].suspended_until = @hour + hours
+  @returns[at].notes.push(note)
+}
+
+// Returns false if the return is settled.
+pub fn Model.reply(edit self, at: Int, note: Str) -> Bool {
+  edit filed = @returns[at]
+  if not filed.is_open() { return false }
+  filed.suspended_until = none
+  filed.notes.push(note)
+  filed.has_unread_reply = true
+  true
+}
+
+pub fn Model.pass_an_hour(edit self) {
+  @hour += 1
+  for edit filed in @returns {
+    if filed.suspended_until == @hour { filed.suspended_until = none }
+  }
+}

@@ -1,9 +1,9 @@
 // Rule 6, on the real main. The same steps are taken in two worlds that have different numbers, and
 // the log, the backlog and the office's replies have to be the same in both.
 import sim
-import server/scenarios { checkpoint, close, kill, set_disk_fault, start, wait }
+import server/scenarios { checkpoint, close, kill, move_clock, set_disk_fault, start, wait }
 import ./reasons
-import ./scenes { reconnect, send, submission, with_server }
+import ./scenes { reconnect, reply_line, send, submission, suspend_line, with_server }
 
 with scenarios
 
@@ -21,6 +21,9 @@ type Step =
   | submit(Taxpayer, year: Bool, is_flagged: Bool, amends: Taxpayer?)
   | next(Examiner)
   | finish(Examiner, Finish)
+  | suspend(Examiner, quoting: Taxpayer)
+  | reply(Taxpayer)
+  | expire
   | reconnect(Examiner)
   | misplace(Taxpayer)
   | submit_on_a_bad_disk(Taxpayer)
@@ -38,6 +41,9 @@ fn misplace(number: Str) -> List<Text> {
     send("office", submission("a", number, [], amends: number)),
     send("office", "RESOLVE {number.replace("X", "0")}"),
     send("ann", "RESOLVE {number.replace("X", "0")}"),
+    send("ann", "NOTES {number.replace("X", "0")}"),
+    send("ann", suspend_line(number.replace("X", "0").to_int() else 0, 60, number)),
+    send("office", reply_line(number, number)),
     send("sue", "BACKLOG {number}"),
     send("sue", number),
     send("stranger", "LOGIN {number}"),
@@ -67,6 +73,18 @@ fn take_step(step: Step, numbers: [Text], edit held: Map<Text, Int>) -> List<Tex
     }
     :finish(examiner, how) => {
       return [send(examiner.name, "{how.name.upper_ascii()} {held.get(examiner.name) else 1}")]
+    }
+    :suspend(examiner, quoting) => {
+      return [
+        send(examiner.name, suspend_line(held.get(examiner.name) else 1, 3600, numbers[quoting])),
+      ]
+    }
+    :reply(taxpayer) => {
+      return [send("office", reply_line("{numbers[taxpayer]}-false", numbers[taxpayer]))]
+    }
+    :expire => {
+      move_clock(1h)
+      wait(1s)
     }
     :reconnect(examiner) => reconnect([examiner.name])
     :misplace(taxpayer) => return misplace(numbers[taxpayer])
@@ -134,6 +152,9 @@ test "the log and the backlog are the same whatever the numbers, after every kin
     :submit_on_a_bad_disk(1),
     :crash,
     :next(:ann),
+    :suspend(:ann, 0),
+    :expire,
+    :reply(3),
   ]
 
   with_server(() => {
@@ -146,6 +167,9 @@ test "the log and the backlog are the same whatever the numbers, after every kin
       "escalated",
       "handed back",
       "returned on disconnect",
+      "suspended",
+      "reply received",
+      "expired",
       "sign-in refused",
       "can't save a change",
     ] {

@@ -3,11 +3,12 @@
 // Ann and Bo are cleared for every reason, Cy only for totals, and Eli only for schedules.
 import sim
 import tasks
-import server/scenarios { checkpoint, close, send_sigterm, set_disk_fault, wait, write_bytes }
+import server/scenarios { checkpoint, close, move_clock, send_sigterm, set_disk_fault, wait }
+import server/scenarios { write_bytes }
 import ./model { Model, ModelExaminer }
 import ./reasons { Reason }
 import ./scenes { case_in, next_case, receive, reconnect, send, sign_in, start_waiting, submit }
-import ./scenes { taxpayers, with_server }
+import ./scenes { notes_in, reply_line, suspend, suspend_line, taxpayers, with_server }
 
 with scenarios
 
@@ -332,17 +333,52 @@ fn ask_with_or_without_waiting(edit model: Model, seat: Int) {
   model.waiting.push(model_examiner(seat))
   model.serve()
   if model.held_by(seat) is some(at) {
-    expect case_in(reply) == at + 1
+    expect case_in(reply) == at + 1 and notes_in(reply) == model.returns[at].notes
   } else {
     expect reply == if waits { "" } else { "NONE" }
     if not waits { model.waiting.retain(examiner => examiner.seat != seat) }
   }
 }
 
+fn read_any_reply(edit model: Model, seat: Int, at: Int) {
+  if not model.returns[at].has_unread_reply { return }
+  line = if Sim.below(2) == 0 { "RESOLVE {at + 1}" } else { suspend_line(at + 1, 60, "refused") }
+  expect send(names[seat], line) == "ERR unread"
+  expect notes_in(send(names[seat], "NOTES {at + 1}")) == model.returns[at].notes
+  model.returns[at].has_unread_reply = false
+}
+
+fn reply_or_pass_time(edit model: Model) {
+  if model.returns.is_empty() or Sim.below(3) == 0 {
+    model.pass_an_hour()
+    move_clock(1h)
+    return wait(1s)
+  }
+
+  at = Sim.below(model.returns.size)
+  text = "after {model.returns[at].notes.size}"
+  expected = if model.reply(at, "reply office {text}") { "OK" } else { "ERR settled" }
+  expect send("office", reply_line("return {at}", text)) == expected
+}
+
+// A suspension is half an hour short, since the steps themselves take some minutes.
+fn suspend_for_any_time(edit model: Model, seat: Int, at: Int) {
+  hours = 1 + Sim.below(2)
+  suspend(names[seat], at + 1, hours * 3600 - 1800, "for {hours}")
+  model.suspend(at, hours, "suspended {names[seat]} for {hours}")
+}
+
 fn end_hold_in_any_way(edit model: Model, seat: Int, at: Int) {
+  way = Sim.below(6)
+  if way > 2 or (way == 2 and model.returns[at].is_escalated) {
+    read_any_reply(edit model, seat, at)
+  }
+
+  if way > 3 { return suspend_for_any_time(edit model, seat, at) }
+
   edit held = model.returns[at]
   held.holder = none
-  match Sim.below(4) {
+  match way {
     0 => reconnect([names[seat]])
     1 => expect send(names[seat], "HANDBACK {at + 1}") == "OK"
     2 if not held.is_escalated => {
@@ -360,6 +396,8 @@ fn take_any_step(edit model: Model) {
   seat = Sim.below(names.size)
   if Sim.below(4) == 0 {
     submit_any(edit model)
+  } else if Sim.below(4) == 0 {
+    reply_or_pass_time(edit model)
   } else if model.held_by(seat) is some(at) {
     end_hold_in_any_way(edit model, seat, at)
   } else if not model.waiting.any(examiner => examiner.seat == seat) {
@@ -376,12 +414,17 @@ test "after any step, each waiting examiner is handed just what the model hands 
     sign_in(["office", "ann", "bo", "cy", "dee", "eli"])
     simulate(only: [], () => {
       var model = Model {}
-      for _ in 0..60 {
+      for _ in 0..80 {
         take_any_step(edit model)
         seats = model.waiting.map(examiner => examiner.seat)
         model.serve()
         for seat in seats {
-          expect handed_to(names[seat]) == model.held_by(seat).map(at => at + 1)
+          handout = receive(names[seat])
+          if model.held_by(seat) is some(at) {
+            expect case_in(handout) == at + 1 and notes_in(handout) == model.returns[at].notes
+          } else {
+            expect handout == ""
+          }
         }
       }
     })
