@@ -41,7 +41,7 @@ In all of these, a suspended return is unresolved and isn't eligible.
 - A reference has 1 to 64 bytes, and a number at most 64. A return with a longer one, or with an unknown field, is refused as malformed.
 - The backlog counts a return under each of its reasons, and once under "all". An escalated return that's suspended counts as both.
 - The log names a return only by its case number, since a reference may contain an identification number. Changes are logged in the order that they were made, and a handout after whatever freed its return. A line is written after its change, so a crash or a disk failure can leave a change without one, and the holds that a crash ends aren't logged. If whatever reads the log stalls, lines are dropped, and a later one says how many. An examiner who disconnects before they're told of a return has its return to the queue logged, but no handout. An expiry names no member, and a suspension that a reply ends has no expiry.
-- When memory is full, new returns and replies are refused, but examiners can go on working. It counts as full at 70% of the limit, less room for one connection from each examiner in the staff file. Far more connections than that can still use up what's left.
+- When memory is full, new returns are refused, and so are replies that end no suspension, but examiners can go on working. It counts as full at 70% of the limit, less room for one connection from each examiner in the staff file, and less 2 MB for notes. Once that's used too, SUSPEND and every REPLY get `ERR down`. Far more connections than that can still use up what's left.
 - A refused sign-in, or a line that isn't a command, closes the connection. So does taking more than a minute to sign in, or to finish a line once it's begun.
 - An examiner's connection is closed at once, even if the disk is failing. Until the disk works again their return may stay held, and the closed connection still counts toward `ERR busy`.
 - Tokens and the staff file are read only at startup. The server won't start if a token's name isn't in the file.

@@ -19,6 +19,9 @@ import ./tax_return { TaxReturn }
 // About what a connection takes while it waits in NEXT.
 const memory_per_examiner = 30 << 10
 
+// A desk that's too full for new returns keeps this much for suspending and bringing back its own.
+const memory_for_suspensions = 2 << 20
+
 // A return may have more notes than fit in a connection's memory, so they're sent in pieces.
 const notes_per_piece = 16
 
@@ -31,13 +34,16 @@ pub unique type Session {
 } cleanup leave(seat, member)
 
 pub fn Session.new(member: Member, examiner_count: Size) -> Session {
-  Session { seat: Lobby.new_seat(), member, examiner_count }
+  session = Session { seat: Lobby.new_seat(), member, examiner_count }
+  if member.rights.is_examiner() { Lobby.set_connected(session.seat, true) }
+  session
 }
 
 // The store refuses every change while its disk is failing. Nothing else would free the seat's
 // return, so this keeps trying until the server stops.
 fn leave(seat: SeatId, member: Member) {
   if not member.rights.is_examiner() { return }
+  Lobby.set_connected(seat, false)
   loop {
     release(seat, member) catch _ {
       if tasks.sleep(1s) is :woke { continue } else { return }
@@ -60,7 +66,7 @@ fn release(seat: SeatId, member: Member) {
 
 // Whatever `apply` frees is handed out in the same change, so no later request can get in between.
 // It's given the time of the change.
-fn change_holds(apply: pure fn(edit Desk, Moment) fails Rejection uses nothing) {
+fn change_holds(apply: pure fn(edit Desk, Moment) fails Rejection | error.Error uses nothing) {
   drained = lobby.change_desk((desk, tx, line) => {
     tx.allow_when_full()  // A desk that has no room for new returns still has to be worked.
     apply(edit desk, tx.now)
@@ -113,9 +119,15 @@ fn is_allowed(rights: Rights, request: Request) -> Bool {
   }
 }
 
-// The store would take returns and replies until there was no room for the examiners to connect.
+// The store would take returns and notes until there was no room for the examiners to connect.
 fn Session.has_room(self) -> Bool {
-  config.has_memory_for_growth(@examiner_count * memory_per_examiner)
+  config.has_memory_for_growth(@examiner_count * memory_per_examiner + memory_for_suspensions)
+}
+
+// Examiners who take up the room that was kept for them mustn't stop each other from suspending.
+fn Session.has_room_for_suspensions(self) -> Bool {
+  absent = max(@examiner_count - Lobby.examiners_connected(), 0)
+  config.has_memory_for_growth(absent * memory_per_examiner)
 }
 
 fn memory_is_full() -> error.Error { error.new(507, "memory is full, so nothing was saved") }
@@ -138,10 +150,12 @@ fn Session.submit(self, tax_return: TaxReturn) -> Text {
 }
 
 fn Session.reply(self, reference: Reference, text: NoteText) -> Text {
-  has_room = @has_room()
+  (has_room, has_room_to_come_back) = (@has_room(), @has_room_for_suspensions())
   lobby.change_desk((desk, tx, line) => {
+    comebacks_before = desk.comeback_count
     case = desk.reply(reference, Note { kind: :reply, by: @member.name, at: tx.now, text })
-    if not has_room { fail memory_is_full() }
+    came_back = desk.comeback_count > comebacks_before
+    if not (if came_back { has_room_to_come_back } else { has_room }) { fail memory_is_full() }
 
     desk.note(Entry { event: :replied, case, by: @member })
     ((), if desk.is_wanted(case, line.waiters) { desk.serve(line.waiters) } else { [] })
@@ -211,9 +225,12 @@ fn Session.suspend(self, case: CaseId, time: Duration, text: NoteText) -> Text {
   claim before Desk.note(_, entry) { Desk.suspend(case: entry.case) returned _ }
   claim before Desk.note(_, entry) { entry.by?.name == @member.name }
 
+  has_room = @has_room_for_suspensions()
   change_holds((desk, now) => {
     why = Note { kind: :suspended, by: @member.name, at: now, text }
     desk.suspend(@seat, case, now + time, why, @notes_shown)
+    if not has_room { fail memory_is_full() }
+
     desk.note(Entry { event: :suspended, case, by: @member })
   })
 

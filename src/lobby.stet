@@ -18,6 +18,8 @@ import ./staff { Member }
 
 pub shared port Lobby = Room {
   new_seat,
+  set_connected,
+  examiners_connected,
   join,
   leave,
   copy_line,
@@ -35,6 +37,7 @@ pub shared port Lobby = Room {
 
 pub type Room {
   seats_given: Int = 0,
+  examiners: Set<SeatId> = Set(),  // Those who are connected, whether or not they're in line.
   line: List<Waiter> = [],
   line_version: Int = 0,
   copies_made: Int = 0,
@@ -67,6 +70,12 @@ fn Room.new_seat(edit self) -> SeatId {
   @seats_given += 1
   SeatId(@seats_given)
 }
+
+fn Room.set_connected(edit self, examiner: SeatId, is_connected: Bool) {
+  if is_connected { _ = @examiners.add(examiner) } else { _ = @examiners.swap_remove(examiner) }
+}
+
+fn Room.examiners_connected(self) -> Size { @examiners.size }
 
 // However a wait ends, its Place is dropped, which takes the examiner out of the line.
 unique type Place { seat: SeatId } cleanup Lobby.leave(seat)

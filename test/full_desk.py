@@ -1,24 +1,10 @@
 #!/usr/bin/env python3
 """Runs the built desk until its memory is full, which a simulation can't do."""
-import os
 import resource
 
-from harness import STAFF, Client, in_parallel, server, submission
+from harness import STAFF, Client, fill_the_desk, server, submission, suspension
 
 MAX_FILES = resource.getrlimit(resource.RLIMIT_NOFILE)[1]
-
-
-def fill_the_desk():
-    def fill(batch):
-        sender = Client("office")
-        for n in range(100_000):
-            reply = sender.send(submission(os.urandom(32).hex(), os.urandom(32).hex()))
-            if reply == "ERR down":
-                return
-            assert reply.startswith("OK "), reply
-        raise AssertionError("the desk never filled up")
-
-    in_parallel(16, fill)
 
 
 def a_full_desk_can_still_be_worked():
@@ -51,6 +37,9 @@ def examiners_who_arrive_after_the_desk_has_filled_can_work(working, waiting):
             for client, case in zip(clients, cases):
                 assert client.send(f"{outcome} {case}") == "OK"
         assert office.ask("BACKLOG")["all"]["escalated"] == working
+
+        for client in clients:
+            assert client.send(suspension(client.ask("NEXT")["case"], 3600, "n" * 500)) == "OK"
 
 
 resource.setrlimit(resource.RLIMIT_NOFILE, (MAX_FILES, MAX_FILES))
