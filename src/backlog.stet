@@ -16,7 +16,7 @@ pub fn tally(desk: Desk) -> Tally {
   claim result.queues.size == every_clearance.size
   claim every at, queue in result.queues {
     queue.needs == every_clearance[at]
-      and queue.unresolved == desk.queue_size(queue.needs) + queue.suspended
+      and queue.unresolved == desk.unsuspended_size(queue.needs) + queue.suspended
       and queue.suspended == desk.suspended_size(queue.needs)
   }
 

@@ -31,11 +31,14 @@ data Receipt { first_filer: TaxpayerId, amendments_wait_for: CaseId? }
 data Hold { case: CaseId, filers: Filers }
 
 // There's a queue for each clearance that a return can need, so an examiner's search never passes
-// over returns that they aren't cleared for. Nor does it pass over the suspended ones.
+// over returns that they aren't cleared for. Nor does it pass over those that are suspended or
+// parked, which aren't in a queue.
 data BacklogIndexes {
   queue: store.Index<Clearance>,
   suspended: store.Index<Clearance>,
   due: store.Index<Moment>,
+  parked: store.Index<Clearance>,
+  parked_behind: store.Index<CaseId>,
 }
 
 BacklogIndexes is store.Indexes<CaseId, Filing> {
@@ -43,9 +46,13 @@ BacklogIndexes is store.Indexes<CaseId, Filing> {
     if filing.suspended_until is some(until) {
       @suspended.add(filing.needs)
       @due.add(until)
+    } else if filing.is_parked {
+      @parked.add(filing.needs)
     } else {
       @queue.add(filing.needs)
     }
+
+    if filing.is_parked and filing.waits_for is some(original) { @parked_behind.add(original) }
   }
 }
 
@@ -214,6 +221,7 @@ pub fn Desk.receive(edit self, tax_return: TaxReturn) -> (CaseId, Filing) {
     needs: Clearance { reasons: tax_return.validate() },
     amends: tax_return.amends,
     waits_for: original?.amendments_wait_for,
+    is_parked: @can_park_behind(original?.amendments_wait_for),
   }
 
   @receipts.insert(reference, Receipt {
@@ -229,6 +237,19 @@ pub fn Desk.receive(edit self, tax_return: TaxReturn) -> (CaseId, Filing) {
 fn Desk.original_of(self, tax_return: TaxReturn) -> Receipt? {
   reference = try tax_return.amends
   @receipts.get(reference) else fail Rejection.no_original
+}
+
+// The change that resolves a return has to put back all that are parked behind it.
+fn Desk.can_park_behind(self, awaited: CaseId?) -> Bool {
+  awaited is some(case)
+    and @backlog.has(case)
+    and @backlog.count_by(it => it.parked_behind, case) < rows_per_change
+}
+
+fn Desk.unpark_amendments(edit self, original: CaseId) {
+  for case in @backlog.all_with_key(it => it.parked_behind, original).keys() {
+    _ = @backlog.update(case, filing => filing.is_parked = false)
+  }
 }
 
 // ## Handing out
@@ -263,7 +284,7 @@ fn Desk.is_held(self, taxpayer: TaxpayerId) -> Bool {
 fn Desk.is_eligible(self, filing: Filing) -> Bool {
   claim result == @is_free(filing)
 
-  if filing.suspended_until is not none { return false }
+  if filing.suspended_until is not none or filing.is_parked { return false }
   if filing.waits_for is some(original) and @backlog.has(original) { return false }
   not @is_held(filing.filers.stated) and not @is_held(filing.filers.first)
 }
@@ -471,6 +492,7 @@ pub fn Desk.finish(edit self, seat: SeatId, case: CaseId, outcome: Outcome, note
     :resolved => {
       if filing.note_count > notes_shown { fail Rejection.unread }
       @backlog.remove(case)
+      @unpark_amendments(case)
       @drop_notes(case)
     }
     :escalated => {
@@ -593,9 +615,11 @@ pub fn Desk.forget_events_before(edit self, number: Int) {
 pub fn Desk.case_count(self) -> Size { @receipts.size() }
 
 pub fn Desk.count_unresolved(self, needs: Clearance) -> Int {
-  claim result == @queue_size(needs) + @suspended_size(needs)
+  claim result == @unsuspended_size(needs) + @suspended_size(needs)
 
-  @backlog.count_by(it => it.queue, needs) + @count_suspended(needs)
+  @backlog.count_by(it => it.queue, needs)
+    + @backlog.count_by(it => it.parked, needs)
+    + @count_suspended(needs)
 }
 
 pub fn Desk.count_suspended(self, needs: Clearance) -> Int {

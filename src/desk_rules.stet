@@ -21,7 +21,7 @@ spec fn is_cleared_for(cleared: Clearance, needs: Clearance) -> Bool {
 }
 
 spec fn Desk.awaits_original(self, filing: Filing) -> Bool {
-  filing.waits_for is some(original) and @backlog.row(original) is not none
+  filing.is_parked or (filing.waits_for is some(original) and @backlog.row(original) is not none)
 }
 
 spec fn Desk.is_free(self, filing: Filing) -> Bool {
@@ -59,8 +59,9 @@ spec fn Desk.keeps_holds_but(self, before: Desk, seat: SeatId) -> Bool {
 }
 
 // The store stops counting at a size that no memory could hold.
-pub spec fn Desk.queue_size(self, needs: Clearance) -> Int {
+pub spec fn Desk.unsuspended_size(self, needs: Clearance) -> Int {
   min(@backlog.rows_with(it => it.queue, needs).size(), 1 << 50)
+    + min(@backlog.rows_with(it => it.parked, needs).size(), 1 << 50)
 }
 
 pub spec fn Desk.suspended_size(self, needs: Clearance) -> Int {

@@ -24,6 +24,10 @@ pub data Filing {
   // a clean amendment, whatever it would have waited for.
   waits_for: CaseId?,
 
+  // It's kept out of its queue until that case is resolved, which may take weeks. That's only for
+  // speed, so one that has to wait needn't be parked.
+  is_parked: Bool = false,
+
   note_count: Size = 0,
   suspended_until: Moment? = none,
 }
