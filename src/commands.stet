@@ -96,6 +96,10 @@ pub fn Session.run(edit self, edit connection: listener.Connection, request: Req
     waiter.seat == old @seat and waiter.cleared == old @member.rights.clearance()
   }
 
+  // They're shown only the notes of the return that their own seat holds.
+  claim before Desk.held_note(_, seat, _) { seat == old @seat }
+  claim before handout.describe_note(_) { not old @member.rights.examines.is_empty() }
+
   if not is_allowed(@member.rights, request) { fail Rejection.forbidden }
   match request {
     :submit(tax_return) => @submit(tax_return)

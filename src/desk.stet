@@ -132,12 +132,27 @@ pub Desk is saved_state.Stored {
     kept_resolved = tx.keeps_rule("a resolved return stays resolved", only_new_ones_join)
     proved require kept_resolved
 
+    suspensions_last = after.backlog.all_changes(before.backlog, (case, was, now) => {
+      if was is some(earlier) and earlier.suspended_until is some(until) and now is some(later) {
+        has_reply = later.note_count > earlier.note_count
+          and after.notes.get((case, earlier.note_count))?.kind is some(:reply)
+        later.suspended_until == until
+          or (later.suspended_until is none and (has_reply or until < tx.now))
+      } else {
+        true
+      }
+    })
+
+    tx.guard_rule("a suspension lasts until its reply or its time", suspensions_last)
+
     if not tx.skips_proof {
       // A number is the same taxpayer's for good.
       proved require after.taxpayers.keeps(before.taxpayers)
 
-      // No taxpayer is held twice, and no amendment is held while its original is unresolved.
+      // No taxpayer is held twice, no amendment is held while its original is unresolved, and no
+      // return while it's suspended.
       proved require if before.is_valid() { after.is_valid() }
+      proved require if before.is_valid() { suspensions_last }
 
       // The ids and links that those rules rest on are true to the returns as they were submitted.
       proved require if before.is_valid() { after.follows_history(before) }
@@ -247,7 +262,31 @@ fn Desk.can_park_behind(self, awaited: CaseId?) -> Bool {
 }
 
 fn Desk.unpark_amendments(edit self, original: CaseId) {
-  for case in @backlog.all_with_key(it => it.parked_behind, original).keys() {
+  claim identical(self, Desk { ..old self, backlog: @backlog })
+  claim every case: CaseId {
+    if old @backlog.row(case) is some(was) and was.waits_for == original {
+      @backlog.row(case) == Filing { ..was, is_parked: false }
+    } else {
+      @backlog.row(case) == old @backlog.row(case)
+    }
+  }
+
+  spec before = @backlog
+  cases = @backlog.all_with_key(it => it.parked_behind, original).keys()
+  prove every case: CaseId {
+    cases.has(case)
+      == (before.row(case) is some(was) and was.is_parked and was.waits_for == original)
+  }
+
+  for done, case in cases {
+    invariant every other: CaseId {
+      if cases[..done].has(other) and before.row(other) is some(was) {
+        @backlog.row(other) == Filing { ..was, is_parked: false }
+      } else {
+        @backlog.row(other) == before.row(other)
+      }
+    }
+
     _ = @backlog.update(case, filing => filing.is_parked = false)
   }
 }
@@ -491,9 +530,12 @@ pub fn Desk.finish(edit self, seat: SeatId, case: CaseId, outcome: Outcome, note
   match outcome {
     :resolved => {
       if filing.note_count > notes_shown { fail Rejection.unread }
+      spec before = self
       @backlog.remove(case)
       @unpark_amendments(case)
       @drop_notes(case)
+      prove @lacks_just(before, case)
+      proof resolving_follows_history(before, self, case)
     }
     :escalated => {
       if filing.needs.is_senior { fail Rejection.escalated }
@@ -517,6 +559,14 @@ pub fn Desk.suspend(
   take why: Note,
   notes_shown: Size,
 ) {
+  // Its holder can always suspend a return, unless it has a note unread. Nobody else can.
+  spec is_read = old @backlog.row(case) is some(was) and was.note_count <= notes_shown
+  claim succeeds == (old @holds.row(seat)?.case == case and is_read)
+  claim if succeeds { @holds.row(seat) is none } else { identical(self, old self) }
+  claim @keeps_holds_but(old self, seat)
+  claim if succeeds { @added_note(old self, case, old why, until) }
+  claim if (old self).is_valid() { @is_valid() and @follows_history(old self) }
+
   var filing = @held_filing(seat, case)
   if filing.note_count > notes_shown { fail Rejection.unread }
   filing.suspended_until = until
@@ -534,6 +584,21 @@ pub fn Desk.has_overdue(self, now: Moment) -> Bool { not @overdue(now, limit: 1)
 
 // Ends the suspensions whose time is up, or as many as one change may, and returns their cases.
 pub fn Desk.expire(edit self, now: Moment) -> List<CaseId> {
+  // Only the overdue come back, and nothing else about any return changes.
+  claim every case in result { (old self).is_overdue(case, now) }
+  claim every case: CaseId {
+    if result.has(case) and old @backlog.row(case) is some(was) {
+      @backlog.row(case) == Filing { ..was, suspended_until: none }
+    } else {
+      @backlog.row(case) == old @backlog.row(case)
+    }
+  }
+
+  claim identical(self, Desk { ..old self, backlog: @backlog, comeback_count: @comeback_count })
+
+  // None is left behind unless the change is full.
+  claim result.size == rows_per_change or every case: CaseId { not @is_overdue(case, now) }
+
   cases = @overdue(now, rows_per_change)
   for case in cases { @end_suspension(case) }
   cases
@@ -559,6 +624,20 @@ fn Desk.add_note(edit self, case: CaseId, take added: Note) {
 // Adds a taxpayer's reply to the notes of the return with that reference, and ends any suspension.
 // Returns its case.
 pub fn Desk.reply(edit self, reference: Reference, take reply: Note) -> CaseId {
+  // Any unresolved return takes a reply, which ends its suspension and no other's.
+  claim if (old self).is_valid() {
+    succeeds == any case: CaseId { old @backlog.row(case)?.reference == reference }
+  }
+
+  claim if succeeds {
+    @backlog.row(result)?.reference == reference and @added_note(old self, result, old reply, none)
+  } else {
+    identical(self, old self)
+  }
+
+  claim identical(@holds, old @holds)
+  claim if (old self).is_valid() { @is_valid() and @follows_history(old self) }
+
   receipt = @receipts.get(reference) else fail Rejection.no_return
 
   // A flagged return's receipt has its own case, but a clean amendment's has its original's.
@@ -571,11 +650,26 @@ pub fn Desk.reply(edit self, reference: Reference, take reply: Note) -> CaseId {
 
 // Returns one of the notes of the return that the seat holds. There's no other way to get a note.
 pub fn Desk.held_note(self, seat: SeatId, number: Int) -> Note? {
+  claim result
+    == if @holds.row(seat) is some(hold) { @notes.row((hold.case, number)) } else { none }
+
   hold = try @holds.get(seat)
   @notes.get((hold.case, number))
 }
 
 fn Desk.drop_notes(edit self, case: CaseId) {
+  claim identical(self, Desk { ..old self, notes: @notes, half_dropped: @half_dropped })
+  claim @half_dropped.differs_only_at(old @half_dropped, case)
+  claim every other: CaseId, number: Int {
+    if other != case {
+      @notes.row((other, number)) == old @notes.row((other, number))
+    }
+  }
+
+  // Those that are left aren't forgotten.
+  claim @half_dropped.row(case) is not none
+    or every number: Int { @notes.row((case, number)) is none }
+
   dropped = @notes.remove_range(:under(case), limit: rows_per_change)
   if dropped.size < rows_per_change {
     @half_dropped.remove(case)

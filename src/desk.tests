@@ -243,3 +243,18 @@ test "resolving a return drops its notes, however many, and no other's" {
   expect not desk.has_leftover_notes()
   expect desk.notes.all().keys() == [(CaseId(2), 0)]
 }
+
+test "the store refuses to end or shorten a suspension before its reply or its time" {
+  (desk, case) = desk_with_one_return()
+  var suspended = copy desk
+  _ = suspended.backlog.update(case, it => it.suspended_until = time_of(2))
+
+  var early = copy suspended
+  until = each<Moment?>(none, time_of(1))
+  _ = early.backlog.update(case, it => it.suspended_until = until)
+  expect not would_save(suspended, early)
+
+  var replied = copy suspended
+  _ = replied.reply("a", any_note(:reply))
+  expect would_save(suspended, replied)
+}

@@ -93,6 +93,26 @@ spec fn Desk.follows_history(self, before: Desk) -> Bool {
   }
 }
 
+// The case has left the backlog, and all that's changed about the rest is which are parked.
+spec fn Desk.lacks_just(self, before: Desk, case: CaseId) -> Bool {
+  identical(@taxpayers, before.taxpayers)
+    and identical(@receipts, before.receipts)
+    and every other: CaseId {
+      match (before.backlog.row(other), @backlog.row(other)) {
+        (some(was), some(now)) => other != case
+          and now == Filing { ..was, is_parked: now.is_parked }
+        (was, now) => now is none and (was is none or other == case)
+      }
+    }
+}
+
+proof fn resolving_follows_history(before: Desk, after: Desk, case: CaseId) {
+  require after.lacks_just(before, case)
+  claim if before.backlog.row(case) is some(filing) and not before.awaits_original(filing) {
+    after.follows_history(before)
+  }
+}
+
 spec fn Desk.held_return(self, seat: SeatId, history: History) -> Submitted? {
   hold = try @holds.row(seat)
   filing = try @backlog.row(hold.case)

@@ -2,10 +2,15 @@
 // which other returns have the same one. Nothing calls these functions: they're here to be proved.
 part of desk
 
-// The backlog is the same whatever numbers the register holds, and whatever the receipts say.
+// The backlog is the same whatever numbers the register holds, and whatever the receipts and the
+// notes say.
 pub proof fn backlog_ignores_numbers(desk: Desk, other: Desk) {
-  claim backlog.tally(desk)
-    == backlog.tally(Desk { ..desk, taxpayers: other.taxpayers, receipts: other.receipts })
+  claim backlog.tally(desk) == backlog.tally(Desk {
+    ..desk,
+    taxpayers: other.taxpayers,
+    receipts: other.receipts,
+    notes: other.notes,
+  })
 }
 
 // Nor does it depend on a return's references, which may contain a number, or on whose it is.
@@ -15,8 +20,21 @@ pub fn backlog_ignores_references(edit desk: Desk, case: CaseId, other: Filing) 
 
   filing = desk.backlog.get(case) else return true
   before = backlog.tally(desk)
-  desk.backlog.put(case, Filing { ..other, needs: filing.needs })
+  spec was = desk
+  desk.backlog.put(case, Filing {
+    ..other,
+    needs: filing.needs,
+    is_parked: filing.is_parked,
+    suspended_until: filing.suspended_until,
+  })
+
   after = backlog.tally(desk)
+  prove every needs: Clearance {
+    desk.unsuspended_size(needs) == was.unsuspended_size(needs)
+      and desk.suspended_size(needs) == was.suspended_size(needs)
+  }
+
+  prove every at, queue in after.queues { queue == before.queues[at] }
   prove after.queues == before.queues
   after == before
 }

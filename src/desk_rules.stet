@@ -58,6 +58,21 @@ spec fn Desk.keeps_holds_but(self, before: Desk, seat: SeatId) -> Bool {
   }
 }
 
+spec fn Desk.is_overdue(self, case: CaseId, now: Moment) -> Bool {
+  @backlog.row(case) is some(filing) and filing.suspended_until is some(until) and until < now
+}
+
+// The case has that as its newest note, and is suspended until then. No other return has changed.
+spec fn Desk.added_note(self, before: Desk, case: CaseId, added: Note, until: Moment?) -> Bool {
+  was = before.backlog.row(case) else return false
+  filing = @backlog.row(case) else return false
+  filing == Filing { ..was, note_count: filing.note_count, suspended_until: until }
+    and filing.note_count == was.note_count + 1
+    and @backlog.differs_only_at(before.backlog, case)
+    and @notes.row((case, was.note_count)) == added
+    and @notes.differs_only_at(before.notes, (case, was.note_count))
+}
+
 // The store stops counting at a size that no memory could hold.
 pub spec fn Desk.unsuspended_size(self, needs: Clearance) -> Int {
   min(@backlog.rows_with(it => it.queue, needs).size(), 1 << 50)
@@ -74,6 +89,9 @@ spec fn Desk.is_valid(self) -> Bool {
   @no_taxpayer_is_held_twice()
     and @holds_are_for_workable_returns()
     and @knows_only_past_cases()
+    and @parks_only_those_that_wait()
+    and @finds_each_by_its_reference()
+    and @counts_every_note()
     and @taxpayers.is_one_to_one()
 }
 
@@ -91,8 +109,39 @@ spec fn Desk.holds_are_for_workable_returns(self) -> Bool {
       @backlog.row(hold.case) is some(filing)
         and filing.filers == hold.filers
         and not @awaits_original(filing)
+        and filing.suspended_until is none
     }
   }
+}
+
+spec fn Desk.parks_only_those_that_wait(self) -> Bool {
+  every case: CaseId {
+    if @backlog.row(case) is some(filing) and filing.is_parked {
+      filing.waits_for is some(original) and @backlog.row(original) is not none
+    }
+  }
+}
+
+spec fn Desk.finds_each_by_its_reference(self) -> Bool {
+  every case: CaseId {
+    if @backlog.row(case) is some(filing) {
+      @receipts.row(filing.reference)?.amendments_wait_for == case
+    }
+  }
+}
+
+// So whoever has been shown that many has seen them all. Only a resolved return's are dropped.
+spec fn Desk.counts_every_note(self) -> Bool {
+  (every case: CaseId, number: Int {
+    if @backlog.row(case) is some(filing) {
+      (@notes.row((case, number)) is not none) == (0 <= number < filing.note_count)
+    } else {
+      @notes.row((case, number)) is none or @half_dropped.row(case) is not none
+    }
+  })
+    and every case: CaseId {
+      if @half_dropped.row(case) is not none { @is_past(case) and @backlog.row(case) is none }
+    }
 }
 
 // So a resolved original's case number is never given to a new return.
@@ -119,6 +168,9 @@ pub proof fn restarted_desk_is_valid(desk: Desk, history: History) {
     taxpayers: desk.taxpayers,
     receipts: desk.receipts,
     backlog: desk.backlog,
+    notes: desk.notes,
+    half_dropped: desk.half_dropped,
+    comeback_count: desk.comeback_count,
   }
 
   claim restarted.is_valid() and restarted.agrees_with(history)

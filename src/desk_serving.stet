@@ -17,10 +17,11 @@ spec fn Desk.was_waiting_for(self, before: Desk, waiter: Waiter, case: CaseId) -
       or (@handed_to(before, waiter.seat) is some(own) and own > case))
 }
 
-// When the case's turn was over, its original was unresolved or its taxpayer was held.
+// When the case's turn was over, it was suspended, its original was unresolved or its taxpayer was
+// held.
 spec fn Desk.was_unavailable(self, before: Desk, case: CaseId) -> Bool {
   @backlog.row(case) is some(filing)
-    and (@awaits_original(filing) or any seat: SeatId {
+    and (filing.suspended_until is not none or @awaits_original(filing) or any seat: SeatId {
       @holds.row(seat) is some(hold)
         and share_a_taxpayer(hold.filers, filing.filers)
         and (@handed_to(before, seat) is not some(handed) or handed <= case)
