@@ -534,7 +534,6 @@ pub fn Desk.finish(edit self, seat: SeatId, case: CaseId, outcome: Outcome, note
       @backlog.remove(case)
       @unpark_amendments(case)
       @drop_notes(case)
-      prove @lacks_just(before, case)
       proof resolving_follows_history(before, self, case)
     }
     :escalated => {

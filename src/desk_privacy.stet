@@ -34,8 +34,6 @@ pub fn backlog_ignores_references(edit desk: Desk, case: CaseId, other: Filing) 
       and desk.suspended_size(needs) == was.suspended_size(needs)
   }
 
-  prove every at, queue in after.queues { queue == before.queues[at] }
-  prove after.queues == before.queues
   after == before
 }
 
