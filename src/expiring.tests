@@ -125,6 +125,7 @@ test "a suspension that falls due while the disk is failing ends once it works" 
 }
 
 test "whatever fails, a suspension that was confirmed is kept, and its return comes back" {
+  set_time_limit(120s)
   with_a_held(() => {
     answer = simulate(() => {
       sent = send("ann", suspend_line(1, 3600, "Asked"))
