@@ -95,6 +95,10 @@ fn take_step(step: Step, numbers: [Text], edit held: Map<Text, Int>) -> List<Tex
       set_disk_fault(:ok)
       wait(1m)
       reconnect(["office"])
+
+      // Until the next write, it's up to the store's timers when it recovers and logs that. The
+      // two worlds are played at different times.
+      return [send("office", submission("saved at {Clock.now()}", numbers[taxpayer], []))]
     }
     :crash => {
       kill()
@@ -176,6 +180,12 @@ test "the log and the backlog are the same whatever the numbers, after every kin
       expect seen.any(line => line.contains(`"msg":"` + logged))
     }
   })
+}
+
+test "the log is the same whatever the numbers, if hours pass between two disk failures" {
+  hours = List.filled(4, Step.expire)
+  steps = [Step.submit_on_a_bad_disk(0), :reconnect(:dee)] + hours + [:submit_on_a_bad_disk(0)]
+  with_server(() => _ = play_in_both_worlds(steps))
 }
 
 test "the log and the backlog are the same whatever the numbers, after any steps" (steps: Steps) {
