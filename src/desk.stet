@@ -9,7 +9,7 @@ import ./event_log { Entry }
 import ./filing { CaseId, Filers, Filing, Outcome, Reference }
 import ./note { Note }
 import ./rejection { Rejection }
-import ./tax_number { Register, TaxNumber, TaxpayerId }
+import ./tax_number { Register, TaxNumber, TaxpayerId, ValidNumber }
 import ./tax_return { TaxReturn }
 
 // A change has to fit in the memory of the connection that makes it, or that logs its events.
@@ -28,6 +28,7 @@ pub data LineCopy { number: Int, waiters: List<Waiter>, is_stopping: Bool = fals
 // What a later amendment needs to know. It's kept for every return, even a clean or a resolved one.
 data Receipt { first_filer: TaxpayerId, amendments_wait_for: CaseId? }
 
+// Its filers are those that the return counts under now.
 data Hold { case: CaseId, filers: Filers }
 
 // There's a queue for each clearance that a return can need, so an examiner's search never passes
@@ -325,7 +326,8 @@ fn Desk.is_eligible(self, filing: Filing) -> Bool {
 
   if filing.suspended_until is not none or filing.is_parked { return false }
   if filing.waits_for is some(original) and @backlog.has(original) { return false }
-  not @is_held(filing.filers.stated) and not @is_held(filing.filers.first)
+  filers = filing.counts_under()
+  not @is_held(filers.stated) and not @is_held(filers.first)
 }
 
 fn Desk.oldest_in_queue(self, needs: Clearance) -> CaseId? {
@@ -399,7 +401,7 @@ fn Desk.hand_out(edit self, line: [Waiter]) -> Size? {
     place < line.size
       and @holds.row(line[place].seat) is some(hold)
       and (old self).is_first_for(line, place, hold.case)
-      and @backlog.row(hold.case)?.filers == hold.filers
+      and @backlog.row(hold.case)?.counts_under() == hold.filers
   }
 
   // No older return could have been handed out, and nobody is turned away while one could.
@@ -412,7 +414,7 @@ fn Desk.hand_out(edit self, line: [Waiter]) -> Size? {
   }
 
   (case, place) = try @oldest_for(line)
-  @holds.insert(line[place].seat, Hold { case, filers: @unresolved_filing(case).filers })
+  @holds.insert(line[place].seat, Hold { case, filers: @unresolved_filing(case).counts_under() })
   place
 }
 
@@ -476,6 +478,26 @@ pub fn Desk.held_by(self, seat: SeatId) -> (CaseId, Filing)? {
 pub fn Desk.held_filing(self, seat: SeatId, case: CaseId) -> Filing {
   if @holds.get(seat)?.case != case { fail Rejection.not_held }
   @unresolved_filing(case)
+}
+
+// ## Correcting
+
+// From now on the return counts under that number. The seat goes on holding it.
+pub fn Desk.correct(edit self, seat: SeatId, case: CaseId, number: ValidNumber) {
+  var filing = @held_filing(seat, case)
+  if not filing.needs.reasons.bad_number { fail Rejection.not_flagged }
+
+  // A number that's held is in the register already, so this refusal changes nothing either.
+  taxpayer = @taxpayers.enroll(number)
+  if @is_held_by_another(taxpayer, seat) { fail Rejection.taxpayer_held }
+
+  filing.corrected = taxpayer
+  @holds.put(seat, Hold { case, filers: filing.counts_under() })
+  @backlog.put(case, filing)
+}
+
+fn Desk.is_held_by_another(self, taxpayer: TaxpayerId, seat: SeatId) -> Bool {
+  @holds.all_with_key(it => it.taxpayer, taxpayer).keys().any(holder => holder != seat)
 }
 
 // ## Ending a hold

@@ -75,6 +75,17 @@ fn reply_or_pass_time(edit desk: Desk, edit model: Model) {
   }
 }
 
+fn correct_to_any_number(edit desk: Desk, edit model: Model, seat: Int, at: Int) {
+  (written, refusal) = model.correct_to_any(at)
+  number = ValidNumber.of(TaxNumber(written)) else panic("the model's corrections pass the check")
+  desk.correct(SeatId(seat), CaseId(at + 1), number) catch reason {
+    expect refusal == reason.name
+    return
+  }
+
+  expect refusal is none
+}
+
 fn end_hold_in_any_way(edit desk: Desk, edit model: Model, seat: Int, at: Int) {
   case = CaseId(at + 1)
   notes_shown = model.returns[at].notes.size
@@ -124,13 +135,17 @@ fn expect_backlog(desk: Desk, model: Model) {
 test "the desk hands out what the model does, and loses no return" {
   simulate(() => {
     var desk = Desk(), model = Model {}
-    for _ in 0..80 {
+    for _ in 0..100 {
       if Sim.below(4) == 0 { reply_or_pass_time(edit desk, edit model) }
       seat = Sim.below(seat_count)
       if Sim.below(4) == 0 {
         submit_any(edit desk, edit model)
       } else if model.held_by(seat) is some(at) {
-        end_hold_in_any_way(edit desk, edit model, seat, at)
+        if Sim.below(3) == 0 {
+          correct_to_any_number(edit desk, edit model, seat, at)
+        } else {
+          end_hold_in_any_way(edit desk, edit model, seat, at)
+        }
       } else if Sim.below(3) == 0 {
         serve_any_line(edit desk, edit model, first: seat)
       } else {

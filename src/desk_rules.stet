@@ -26,7 +26,7 @@ spec fn Desk.awaits_original(self, filing: Filing) -> Bool {
 
 spec fn Desk.is_free(self, filing: Filing) -> Bool {
   filing.suspended_until is none and not @awaits_original(filing) and every seat: SeatId {
-    if @holds.row(seat) is some(hold) { not share_a_taxpayer(hold.filers, filing.filers) }
+    if @holds.row(seat) is some(hold) { not share_a_taxpayer(hold.filers, filing.counts_under()) }
   }
 }
 
@@ -107,7 +107,7 @@ spec fn Desk.holds_are_for_workable_returns(self) -> Bool {
   every seat: SeatId {
     if @holds.row(seat) is some(hold) {
       @backlog.row(hold.case) is some(filing)
-        and filing.filers == hold.filers
+        and filing.counts_under() == hold.filers
         and not @awaits_original(filing)
         and filing.suspended_until is none
     }

@@ -16,7 +16,7 @@ pub data Filers { stated: TaxpayerId, first: TaxpayerId }
 
 pub data Filing {
   reference: Reference,
-  filers: Filers,
+  filers: Filers,  // as it was filed
   needs: Clearance,
   amends: Reference?,
 
@@ -30,6 +30,15 @@ pub data Filing {
 
   note_count: Size = 0,
   suspended_until: Moment? = none,
+
+  // Whose an examiner last found it to be.
+  corrected: TaxpayerId? = none,
+}
+
+// A correction takes the place of the return's own number, and never of its first original's.
+pub fn Filing.counts_under(self) -> Filers {
+  corrected = @corrected else return @filers
+  Filers { stated: corrected, first: if @amends is none { corrected } else { @filers.first } }
 }
 
 pub fn Filing.is_flagged(self) -> Bool { not @needs.reasons.is_empty() }

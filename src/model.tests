@@ -6,6 +6,9 @@ import ./reasons { Reason }
 // The first two pass the check, and the last doesn't.
 const numbers: List<Text> = ["046454286", "130692544", "046454287"]
 
+// These all pass the check, but no return is filed with the last.
+const corrections: List<Text> = ["046454286", "130692544", "999999998"]
+
 // A return's place in the model's list is its case number less one.
 pub data ModelReturn {
   number: Text,
@@ -17,6 +20,7 @@ pub data ModelReturn {
   suspended_until: Int? = none,  // an hour on the model's clock
   notes: List<Text> = [],        // each as "kind by text"
   has_unread_reply: Bool = false,
+  corrected: Text? = none,
 }
 
 pub data ModelExaminer { seat: Int, cleared_for: List<Reason>, is_senior: Bool = false }
@@ -59,7 +63,9 @@ fn Model.originals(self, at: Int) -> List<ModelReturn> {
 }
 
 fn Model.numbers(self, at: Int) -> List<Text> {
-  [@returns[at].number, (@originals(at).last() else @returns[at]).number]
+  own = @returns[at].corrected else @returns[at].number
+  first_original = @originals(at).last() else return [own]
+  [own, first_original.number]
 }
 
 pub fn Model.is_eligible(self, at: Int) -> Bool {
@@ -101,6 +107,21 @@ pub fn Model.serve(edit self) {
 }
 
 pub fn Model.held_by(self, seat: Int) -> Int? { @returns.find_where(held => held.holder == seat) }
+
+// Draws a number for a held return, and corrects it if that's allowed. Returns the number, and the
+// word for any refusal.
+pub fn Model.correct_to_any(edit self, at: Int) -> (Text, Text?) {
+  number = corrections[Sim.below(corrections.size)]
+  if not @returns[at].faults.has(:bad_number) { return (number, "not_flagged") }
+  for other, held in @returns {
+    if other != at and held.holder is not none and @numbers(other).has(number) {
+      return (number, "taxpayer_held")
+    }
+  }
+
+  @returns[at].corrected = number
+  (number, none)
+}
 
 pub fn Model.suspend(edit self, at: Int, hours: Int, note: Str) {
   @returns[at].holder = none

@@ -24,6 +24,8 @@ pub fn TaxNumber.passes_check(self) -> Bool {
   has_check_digit(reveal @characters.bytes)
 }
 
+pub type ValidNumber = TaxNumber where it.passes_check()
+
 // This is the only way to read a number. package.stet says which module may call it.
 pub fn TaxNumber.disclose(self) -> Text { reveal @characters }
 
