@@ -14,6 +14,7 @@ import ./note { Note, NoteText }
 import ./protocol { Request }
 import ./rejection { Rejection }
 import ./staff { Member, Rights }
+import ./tax_number { ValidNumber }
 import ./tax_return { TaxReturn }
 
 // About what a connection takes while it waits in NEXT.
@@ -111,6 +112,7 @@ pub fn Session.run(edit self, edit connection: listener.Connection, request: Req
       count = database.state().held_filing(@seat, case).note_count
       @show_notes(edit connection, "OK \{", count)
     }
+    :correct(case, number) => @correct(case, number)
     :backlog => "OK {backlog.describe(backlog.tally(database.state()))}"
   }
 }
@@ -118,7 +120,8 @@ pub fn Session.run(edit self, edit connection: listener.Connection, request: Req
 fn is_allowed(rights: Rights, request: Request) -> Bool {
   match request {
     :submit(_) | :reply(_, _) => rights.submits
-    :next(_) | :finish(_, _) | :suspend(_, _, _) | :notes(_) => rights.is_examiner()
+    :next(_) | :finish(_, _) | :suspend(_, _, _) | :notes(_) | :correct(_, _) =>
+      rights.is_examiner()
     :backlog => rights.supervises
   }
 }
@@ -236,6 +239,19 @@ fn Session.suspend(self, case: CaseId, time: Duration, text: NoteText) -> Text {
     if not has_room { fail memory_is_full() }
 
     desk.note(Entry { event: :suspended, case, by: @member })
+  })
+
+  "OK"
+}
+
+fn Session.correct(self, case: CaseId, number: ValidNumber) -> Text {
+  // Until the desk has accepted it, the case might be an identification number.
+  claim before Desk.note(_, entry) { Desk.correct(case: entry.case) returned _ }
+  claim before Desk.note(_, entry) { entry.by?.name == @member.name }
+
+  change_holds((desk, _) => {
+    desk.correct(@seat, case, number)
+    desk.note(Entry { event: :corrected, case, by: @member })
   })
 
   "OK"

@@ -19,6 +19,7 @@ pub type Event =
   | suspended
   | replied
   | expired
+  | corrected
 
 // An expiry is nobody's doing.
 pub data Entry { event: Event, case: CaseId, by: Member? }
@@ -34,6 +35,7 @@ table message(event: Event) -> LogLine {
   :suspended   => "suspended"
   :replied     => "reply received"
   :expired     => "expired"
+  :corrected   => "corrected"
 }
 
 pub fn record(entry: Entry) {

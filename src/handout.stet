@@ -11,7 +11,11 @@ pub fn describe(case: CaseId, filing: Filing, taxpayers: Register) -> Text {
     .put("case", Int(case))
     .put("reference", filing.reference)
     .put("number", taxpayers.number_of(filing.filers.stated).disclose())
-    .put("reasons", filing.needs.reasons.list())
+  if filing.corrected is some(taxpayer) {
+    fields = fields.put("corrected", taxpayers.number_of(taxpayer).disclose())
+  }
+
+  fields = fields.put("reasons", filing.needs.reasons.list())
   if filing.needs.is_senior { fields = fields.put("escalated", true) }
   if filing.amends is some(original) { fields = fields.put("amends", original) }
   fields.finish()

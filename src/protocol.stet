@@ -3,7 +3,7 @@ import json { Json }
 import ./filing { CaseId, Outcome, Reference }
 import ./note { NoteText, WrittenNote }
 import ./rejection { Rejection }
-import ./tax_number { TaxNumber }
+import ./tax_number { TaxNumber, ValidNumber }
 import ./tax_return { TaxReturn }
 
 const max_number_size = 64
@@ -27,6 +27,7 @@ type SuspensionSeconds = Int where 1 <= it <= max_suspension_seconds
 
 data SentSuspension is Json { case: WrittenCase, seconds: SuspensionSeconds, note: WrittenNote }
 data SentReply is Json { reference: Reference, note: WrittenNote }
+data SentCorrection is Json { case: WrittenCase, number: WrittenNumber }
 
 pub type Request =
   | submit(TaxReturn)
@@ -35,6 +36,7 @@ pub type Request =
   | suspend(case: CaseId, time: Duration, text: NoteText)
   | reply(reference: Reference, text: NoteText)
   | notes(case: CaseId)
+  | correct(case: CaseId, number: ValidNumber)
   | backlog
 
 // Returns the token in a connection's first line.
@@ -60,6 +62,10 @@ pub fn parse(line: [u8]) -> Request {
       :reply(reference, NoteText(note))
     }
     "NOTES" => :notes(parse_case(argument))
+    "CORRECT" => {
+      SentCorrection { case, number } = parse_json<SentCorrection>(argument)
+      :correct(CaseId(case), ValidNumber.of(TaxNumber(number)) else fail Rejection.bad)
+    }
     "BACKLOG" => if argument is none { :backlog } else { fail Rejection.bad }
     else => fail Rejection.unknown
   }

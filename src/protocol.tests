@@ -37,6 +37,23 @@ test "a malformed reply is refused" {
   expect parse("REPLY \{{fields}}") fails :bad
 }
 
+test "a malformed correction is refused" {
+  padded = "046454286".pad_end(max_number_size)
+  expect parse(`CORRECT {"case":1,"number":"` + padded + `"}`) is :correct(_, _)
+  fields = each<Text>(
+    `"case":1`,
+    `"number":"046454286"`,
+    `"case":-1,"number":"046454286"`,
+    `"case":1,"number":130692544`,
+    `"case":1,"number":null`,
+    `"case":1,"number":"46454286"`,
+    `"case":1,"number":"046.454.286"`,
+    `"case":1,"number":"-` + padded + `"`,
+    `"case":1,"number":"046454286","note":"x"`,
+  )
+  expect parse("CORRECT \{{fields}}") fails :bad
+}
+
 test "no line makes the parser panic" (line: List<u8>) {
   _ = parse(line) catch _ { return }
 }
@@ -47,7 +64,8 @@ test "a line is unknown just when its first word isn't a command" (
   rest: List<u8>,
 ) {
   commands: List<Text> = [
-    "SUBMIT", "NEXT", "RESOLVE", "ESCALATE", "HANDBACK", "SUSPEND", "REPLY", "NOTES", "BACKLOG",
+    "SUBMIT", "NEXT", "RESOLVE", "ESCALATE", "HANDBACK", "SUSPEND", "REPLY", "NOTES", "CORRECT",
+    "BACKLOG",
   ]
   for command in commands {
     _ = parse(concat([command, " ", rest])) catch reason {

@@ -4,7 +4,7 @@ pub type Rejection =
   | busy           // This address has sent too many wrong tokens.
   | forbidden      // The staff file doesn't let this member do that.
   | unknown        // There's no such command.
-  | bad            // An argument is missing, malformed or out of range.
+  | bad            // An argument is missing, malformed or out of range, or fails its check.
   | duplicate      // A return with that reference has been received already.
   | no_original    // The return that this one amends hasn't been received.
   | holding        // This connection already holds a return.

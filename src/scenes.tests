@@ -15,6 +15,7 @@ const staff_file = `
     "cy": {"examines": ["mismatched_totals"]},
     "dee": {"examines": ["mismatched_totals"], "senior": true},
     "eli": {"examines": ["missing_schedule"]},
+    "fay": {"examines": ["bad_number", "mismatched_totals", "missing_schedule"], "senior": true},
     "sue": {"supervises": true}
   }
   `
@@ -22,7 +23,7 @@ const staff_file = `
 pub fn token_of(name: Str) -> Text { "token-for-the-tests-{name}" }
 
 pub fn with_server(scene: fn()) {
-  names = ["office", "ann", "bo", "cy", "dee", "eli", "sue"]
+  names = ["office", "ann", "bo", "cy", "dee", "eli", "fay", "sue"]
   tokens = names.map(name => "{name}:{token_of(name)}").join(",")
   scenarios.run(
     main.main,
@@ -85,6 +86,14 @@ pub fn reply_line(reference: Str, note: Str) -> Text {
 
 pub fn reply(reference: Str, note: Str) {
   expect send("office", reply_line(reference, note)) == "OK"
+}
+
+pub fn correct_line(case: Int, number: Str) -> Text {
+  "CORRECT {json.object().put("case", case).put("number", number).finish()}"
+}
+
+pub fn correct(examiner: Str, case: Int, number: Str) {
+  expect send(examiner, correct_line(case, number)) == "OK"
 }
 
 // Returns the notes in a handout or a reply to NOTES, each as "kind by text".
