@@ -3,7 +3,7 @@ import json
 import sim
 import server/scenarios { checkpoint, set_disk_fault, wait, write_bytes }
 import ./model { Model }
-import ./scenes { case_in, receive, sign_in, submission, with_server }
+import ./scenes { case_in, correct_line, receive, sign_in, submission, taxpayers, with_server }
 
 with scenarios
 
@@ -14,8 +14,11 @@ fn send_now(connection: Str, line: Str) -> Text {
   write_bytes(connection, "{line}\n", 1ms).bytes().utf8_lossy()
 }
 
-// The office submits a return, and while that's being saved each examiner asks for one or finishes
-// with theirs. Returns the events that their replies tell of, each as "case event by".
+// The log doesn't say what a case was corrected to, so each has just one right number.
+fn right_number(case: Int) -> Text { taxpayers[case % 2] }
+
+// The office submits a return, and while that's being saved each examiner asks for one, or corrects
+// or finishes with theirs. Returns the events that their replies tell of, each as "case event by".
 fn play_round(edit model: Model, edit held: Map<Text, Int>) -> List<Text> {
   case = model.returns.size + 1
   drawn = model.receive_any()
@@ -27,16 +30,17 @@ fn play_round(edit model: Model, edit held: Map<Text, Int>) -> List<Text> {
 
   first = Sim.below(examiners.size)
   names = examiners[first..] + examiners[..first]
-  var early = Map<Text, Text>(), endings = Map<Text, Text>()
+  var early = Map<Text, Text>(), events = Map<Text, Text>()
   for name in names {
     if held.get(name) is some(own) {
-      (command, ending) = sim.one_of([
-        ("RESOLVE", "resolved"),
-        ("HANDBACK", "handed back"),
-        ("ESCALATE", "escalated"),
+      (line, event) = sim.one_of([
+        ("RESOLVE {own}", "resolved"),
+        ("HANDBACK {own}", "handed back"),
+        ("ESCALATE {own}", "escalated"),
+        (correct_line(own, right_number(own)), "corrected"),
       ])
-      endings[name] = ending
-      early[name] = send_now(name, "{command} {own}")
+      events[name] = event
+      early[name] = send_now(name, line)
     } else {
       early[name] = send_now(name, "NEXT 0")
     }
@@ -47,10 +51,12 @@ fn play_round(edit model: Model, edit held: Map<Text, Int>) -> List<Text> {
   for name in names {
     reply = "{early[name]}{receive(name)}".trim_end()
     if held.get(name) is some(own) {
+      is_correction = events[name] == "corrected"
+      if is_correction and ["ERR not_flagged", "ERR taxpayer_held"].has(reply) { continue }
       if reply == "ERR escalated" { continue }
       expect reply == "OK"
-      told.push("{own} {endings[name]} {name}")
-      held.swap_remove(name)
+      told.push("{own} {events[name]} {name}")
+      if not is_correction { held.swap_remove(name) }
     } else if case_in(reply) is some(handed) {
       told.push("{handed} handed out {name}")
       held[name] = handed
@@ -78,6 +84,12 @@ fn audit(log_lines: [Text], submitted: Model) -> List<Text> {
     expect case <= model.returns.size
     if event == "handed out" {
       expect model.is_eligible(case - 1)
+      model.returns[case - 1].holder = seat
+    } else if event == "corrected" {
+      expect model.held_by(seat) == case - 1
+      model.returns[case - 1].holder = none
+      model.returns[case - 1].corrected = right_number(case)
+      expect model.is_eligible(case - 1)  // So nobody else holds that taxpayer.
       model.returns[case - 1].holder = seat
     } else {
       expect model.held_by(seat) == case - 1

@@ -3,7 +3,7 @@
 import sim
 import server/scenarios { checkpoint, close, kill, move_clock, set_disk_fault, start, wait }
 import ./reasons
-import ./scenes { reconnect, reply_line, send, submission, suspend_line, with_server }
+import ./scenes { correct_line, reconnect, reply_line, send, submission, suspend_line, with_server }
 
 with scenarios
 
@@ -23,6 +23,7 @@ type Step =
   | finish(Examiner, Finish)
   | suspend(Examiner, quoting: Taxpayer)
   | reply(Taxpayer)
+  | correct(Examiner, to: Taxpayer)
   | expire
   | reconnect(Examiner)
   | misplace(Taxpayer)
@@ -43,6 +44,7 @@ fn misplace(number: Str) -> List<Text> {
     send("ann", "RESOLVE {number.replace("X", "0")}"),
     send("ann", "NOTES {number.replace("X", "0")}"),
     send("ann", suspend_line(number.replace("X", "0").to_int() else 0, 60, number)),
+    send("ann", correct_line(number.replace("X", "0").to_int() else 0, number)),
     send("office", reply_line(number, number)),
     send("sue", "BACKLOG {number}"),
     send("sue", number),
@@ -81,6 +83,9 @@ fn take_step(step: Step, numbers: [Text], edit held: Map<Text, Int>) -> List<Tex
     }
     :reply(taxpayer) => {
       return [send("office", reply_line("{numbers[taxpayer]}-false", numbers[taxpayer]))]
+    }
+    :correct(examiner, to) => {
+      return [send(examiner.name, correct_line(held.get(examiner.name) else 1, numbers[to]))]
     }
     :expire => {
       move_clock(1h)
@@ -159,6 +164,9 @@ test "the log and the backlog are the same whatever the numbers, after every kin
     :suspend(:ann, 0),
     :expire,
     :reply(3),
+    :next(:ann),
+    :correct(:ann, 2),
+    :correct(:ann, 1),
   ]
 
   with_server(() => {
@@ -174,6 +182,7 @@ test "the log and the backlog are the same whatever the numbers, after every kin
       "suspended",
       "reply received",
       "expired",
+      "corrected",
       "sign-in refused",
       "can't save a change",
     ] {

@@ -1,6 +1,7 @@
 // Who gets which return when several examiners are waiting, tested on the real main.
 //
 // Ann and Bo are cleared for every reason, Cy only for totals, and Eli only for schedules.
+import json
 import sim
 import tasks
 import server/scenarios { checkpoint, close, move_clock, send_sigterm, set_disk_fault, wait }
@@ -8,7 +9,8 @@ import server/scenarios { write_bytes }
 import ./model { Model, ModelExaminer }
 import ./reasons { Reason }
 import ./scenes { case_in, next_case, receive, reconnect, send, sign_in, start_waiting, submit }
-import ./scenes { notes_in, reply_line, suspend, suspend_line, taxpayers, with_server }
+import ./scenes { correct_line, notes_in, reply_line, suspend, suspend_line, taxpayers }
+import ./scenes { with_server }
 
 with scenarios
 
@@ -327,13 +329,20 @@ fn submit_any(edit model: Model) {
   submit(reference, drawn.number, drawn.faults, amends)
 }
 
+fn expect_handout(handout: Str, model: Model, at: Int) {
+  expect case_in(handout) == at + 1 and notes_in(handout) == model.returns[at].notes
+  fields = json.parse(handout.trim_prefix("OK "))
+  expect fields.at("number").text() == model.returns[at].number
+  expect fields.at("corrected").opt_text() == model.returns[at].corrected
+}
+
 fn ask_with_or_without_waiting(edit model: Model, seat: Int) {
   waits = Sim.below(4) > 0
   reply = send(names[seat], if waits { "NEXT" } else { "NEXT 0" })
   model.waiting.push(model_examiner(seat))
   model.serve()
   if model.held_by(seat) is some(at) {
-    expect case_in(reply) == at + 1 and notes_in(reply) == model.returns[at].notes
+    expect_handout(reply, model, at)
   } else {
     expect reply == if waits { "" } else { "NONE" }
     if not waits { model.waiting.retain(examiner => examiner.seat != seat) }
@@ -368,6 +377,12 @@ fn suspend_for_any_time(edit model: Model, seat: Int, at: Int) {
   model.suspend(at, hours, "suspended {names[seat]} for {hours}")
 }
 
+fn correct_to_any_number(edit model: Model, seat: Int, at: Int) {
+  (number, refusal) = model.correct_to_any(at)
+  expect send(names[seat], correct_line(at + 1, number))
+    == if refusal is some(word) { "ERR {word}" } else { "OK" }
+}
+
 fn end_hold_in_any_way(edit model: Model, seat: Int, at: Int) {
   way = Sim.below(6)
   if way > 2 or (way == 2 and model.returns[at].is_escalated) {
@@ -399,7 +414,12 @@ fn take_any_step(edit model: Model) {
   } else if Sim.below(4) == 0 {
     reply_or_pass_time(edit model)
   } else if model.held_by(seat) is some(at) {
-    end_hold_in_any_way(edit model, seat, at)
+    corrects = Sim.below(if model.returns[at].faults.has(:bad_number) { 2 } else { 8 }) == 0
+    if corrects {
+      correct_to_any_number(edit model, seat, at)
+    } else {
+      end_hold_in_any_way(edit model, seat, at)
+    }
   } else if not model.waiting.any(examiner => examiner.seat == seat) {
     ask_with_or_without_waiting(edit model, seat)
   } else if Sim.below(4) == 0 {
@@ -421,7 +441,7 @@ test "after any step, each waiting examiner is handed just what the model hands 
         for seat in seats {
           handout = receive(names[seat])
           if model.held_by(seat) is some(at) {
-            expect case_in(handout) == at + 1 and notes_in(handout) == model.returns[at].notes
+            expect_handout(handout, model, at)
           } else {
             expect handout == ""
           }
