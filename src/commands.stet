@@ -20,8 +20,9 @@ import ./tax_return { TaxReturn }
 // About what a connection takes while it waits in NEXT.
 const memory_per_examiner = 30 << 10
 
-// A desk that's too full for new returns keeps this much for suspending and bringing back its own.
-const memory_for_suspensions = 2 << 20
+// A desk that's too full for new returns keeps this much for corrections, suspensions and the
+// replies that end them.
+const memory_for_casework = 2 << 20
 
 // A return may have more notes than fit in a connection's memory, so they're sent in pieces.
 const notes_per_piece = 16
@@ -128,11 +129,11 @@ fn is_allowed(rights: Rights, request: Request) -> Bool {
 
 // The store would take returns and notes until there was no room for the examiners to connect.
 fn Session.has_room(self) -> Bool {
-  config.has_memory_for_growth(@examiner_count * memory_per_examiner + memory_for_suspensions)
+  config.has_memory_for_growth(@examiner_count * memory_per_examiner + memory_for_casework)
 }
 
-// Examiners who take up the room that was kept for them mustn't stop each other from suspending.
-fn Session.has_room_for_suspensions(self) -> Bool {
+// Examiners who take up the room that was kept for them mustn't stop each other's work.
+fn Session.has_room_for_casework(self) -> Bool {
   absent = max(@examiner_count - Lobby.examiners_connected(), 0)
   config.has_memory_for_growth(absent * memory_per_examiner)
 }
@@ -157,7 +158,7 @@ fn Session.submit(self, tax_return: TaxReturn) -> Text {
 }
 
 fn Session.reply(self, reference: Reference, text: NoteText) -> Text {
-  (has_room, has_room_to_come_back) = (@has_room(), @has_room_for_suspensions())
+  (has_room, has_room_to_come_back) = (@has_room(), @has_room_for_casework())
   lobby.change_desk((desk, tx, line) => {
     comebacks_before = desk.comeback_count
     case = desk.reply(reference, Note { kind: :reply, by: @member.name, at: tx.now, text })
@@ -232,7 +233,7 @@ fn Session.suspend(self, case: CaseId, time: Duration, text: NoteText) -> Text {
   claim before Desk.note(_, entry) { Desk.suspend(case: entry.case) returned _ }
   claim before Desk.note(_, entry) { entry.by?.name == @member.name }
 
-  has_room = @has_room_for_suspensions()
+  has_room = @has_room_for_casework()
   change_holds((desk, now) => {
     why = Note { kind: :suspended, by: @member.name, at: now, text }
     desk.suspend(@seat, case, now + time, why, @notes_shown)
@@ -249,8 +250,11 @@ fn Session.correct(self, case: CaseId, number: ValidNumber) -> Text {
   claim before Desk.note(_, entry) { Desk.correct(case: entry.case) returned _ }
   claim before Desk.note(_, entry) { entry.by?.name == @member.name }
 
+  has_room = @has_room_for_casework()  // The register keeps each new number for good.
   change_holds((desk, _) => {
     desk.correct(@seat, case, number)
+    if not has_room { fail memory_is_full() }
+
     desk.note(Entry { event: :corrected, case, by: @member })
   })
 

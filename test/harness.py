@@ -76,6 +76,10 @@ def reply_to(reference, note):
     return "REPLY " + json.dumps({"reference": reference, "note": note})
 
 
+def correction(case, number):
+    return "CORRECT " + json.dumps({"case": case, "number": number})
+
+
 def in_parallel(count, work):
     with ThreadPoolExecutor(count) as pool:
         return list(pool.map(work, range(count)))
