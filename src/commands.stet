@@ -102,6 +102,11 @@ pub fn Session.run(edit self, edit connection: listener.Connection, request: Req
   claim before Desk.held_note(_, seat, _) { seat == old @seat }
   claim before handout.describe_note(_) { not old @member.rights.examines.is_empty() }
 
+  // They correct a return only as an examiner, and only from their own seat.
+  claim before Desk.correct(_, seat, _, _) {
+    seat == old @seat and not old @member.rights.examines.is_empty()
+  }
+
   if not is_allowed(@member.rights, request) { fail Rejection.forbidden }
   match request {
     :submit(tax_return) => @submit(tax_return)

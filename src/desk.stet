@@ -108,10 +108,12 @@ pub Desk is saved_state.Stored {
       and after.backlog.all_changes(before.backlog, (_, was, now) => {
         was is none
           or now is none
-          or (was?.waits_for == now?.waits_for and was?.filers == now?.filers)
+          or (was?.waits_for == now?.waits_for
+            and was?.amends == now?.amends
+            and was?.filers == now?.filers)
       })
 
-    kept_links = tx.keeps_rule("a return keeps its taxpayer and its original", links_are_fixed)
+    kept_links = tx.keeps_rule("a return keeps its filers and its original", links_are_fixed)
     proved require kept_links
 
     needs_are_kept = after.backlog.all_changes(before.backlog, (_, was, now) => {
@@ -146,12 +148,21 @@ pub Desk is saved_state.Stored {
 
     tx.guard_rule("a suspension lasts until its reply or its time", suspensions_last)
 
+    corrections_last = after.backlog.all_changes(before.backlog, (case, was, now) => {
+      now is none
+        or now?.corrected == was?.corrected
+        or (now?.corrected is not none and before.holds.all().values().any(it => it.case == case))
+    })
+
+    kept_corrections = tx.keeps_rule("only a held return is corrected, for good", corrections_last)
+    proved require kept_corrections
+
     if not tx.skips_proof {
       // A number is the same taxpayer's for good.
       proved require after.taxpayers.keeps(before.taxpayers)
 
       // No taxpayer is held twice, no amendment is held while its original is unresolved, and no
-      // return while it's suspended.
+      // return while it's suspended. Every correction passes the check.
       proved require if before.is_valid() { after.is_valid() }
       proved require if before.is_valid() { suspensions_last }
 
@@ -484,19 +495,67 @@ pub fn Desk.held_filing(self, seat: SeatId, case: CaseId) -> Filing {
 
 // From now on the return counts under that number. The seat goes on holding it.
 pub fn Desk.correct(edit self, seat: SeatId, case: CaseId, number: ValidNumber) {
+  // Its holder can always correct a return that was flagged for its number, unless another seat
+  // holds that taxpayer. Nobody else can.
+  spec is_flagged = old @backlog.row(case)?.needs.reasons.bad_number == true
+  spec is_taken = old @taxpayers.id_of(number) is some(known) and any other: SeatId {
+    other != seat and old @holds.row(other) is some(hold) and includes(hold.filers, known)
+  }
+
+  claim if (old self).is_valid() {
+    succeeds == (old @holds.row(seat)?.case == case and is_flagged and not is_taken)
+  }
+
+  claim if fails { identical(self, old self) }
+
+  // It replaces any earlier correction, and nothing else about any return changes.
+  claim if succeeds {
+    old @backlog.row(case) is some(was)
+      and @taxpayers.id_of(number) is some(taxpayer)
+      and @backlog.row(case) == Filing { ..was, corrected: taxpayer }
+  }
+
+  claim @backlog.differs_only_at(old @backlog, case)
+  claim identical(self, Desk {
+    ..old self,
+    taxpayers: @taxpayers,
+    backlog: @backlog,
+    holds: @holds,
+  })
+
+  // The seat now holds that taxpayer, and no other but an amendment's first original's.
+  claim if succeeds {
+    old @backlog.row(case) is some(was)
+      and @holds.row(seat) is some(hold)
+      and hold.case == case
+      and every taxpayer: TaxpayerId {
+        includes(hold.filers, taxpayer)
+          == (@taxpayers.id_of(number) == taxpayer
+            or (was.amends is not none and was.filers.first == taxpayer))
+      }
+  }
+
+  claim @keeps_holds_but(old self, seat)
+  claim @taxpayers.keeps(old @taxpayers)
+  claim if (old self).is_valid() { @is_valid() and @follows_history(old self) }
+
   var filing = @held_filing(seat, case)
   if not filing.needs.reasons.bad_number { fail Rejection.not_flagged }
 
-  // A number that's held is in the register already, so this refusal changes nothing either.
-  taxpayer = @taxpayers.enroll(number)
-  if @is_held_by_another(taxpayer, seat) { fail Rejection.taxpayer_held }
+  if @taxpayers.find(number) is some(known) and @is_held_by_another(known, seat) {
+    fail Rejection.taxpayer_held
+  }
 
-  filing.corrected = taxpayer
+  filing.corrected = @taxpayers.enroll(number)
   @holds.put(seat, Hold { case, filers: filing.counts_under() })
   @backlog.put(case, filing)
 }
 
 fn Desk.is_held_by_another(self, taxpayer: TaxpayerId, seat: SeatId) -> Bool {
+  claim result == any other: SeatId {
+    other != seat and @holds.row(other) is some(hold) and includes(hold.filers, taxpayer)
+  }
+
   @holds.all_with_key(it => it.taxpayer, taxpayer).keys().any(holder => holder != seat)
 }
 
@@ -532,9 +591,11 @@ pub fn Desk.finish(edit self, seat: SeatId, case: CaseId, outcome: Outcome, note
   claim @keeps_holds_but(old self, seat)
 
   // From then on an escalated return needs a senior examiner, and no other return's needs change.
+  // Each keeps its correction.
   claim every other: CaseId {
     if @backlog.row(other) is some(filing) {
       old @backlog.row(other) is some(was)
+        and filing.corrected == was.corrected
         and filing.needs.reasons == was.needs.reasons
         and filing.needs.is_senior
           == (was.needs.is_senior or (succeeds and other == case and outcome is :escalated))

@@ -217,6 +217,7 @@ test "the store refuses to change a return's taxpayer or its original" {
     _ = desk.backlog.update(case, it => it.filers.first = TaxpayerId(2))
   })
 
+  expect not is_allowed((desk, case) => _ = desk.backlog.update(case, it => it.amends = "a"))
   expect not is_allowed((desk, _) => desk.receipts.remove("a"))
 }
 
@@ -230,6 +231,20 @@ test "the store refuses to change a return's reasons, or to undo its escalation"
   _ = escalated.backlog.update(case, it => it.needs.is_senior = true)
   expect would_save(desk, escalated)
   expect not would_save(escalated, desk)
+}
+
+test "the store refuses to correct a return that nobody holds, or to drop a correction" {
+  expect not is_allowed((desk, case) => {
+    _ = desk.backlog.update(case, it => it.corrected = TaxpayerId(1))
+  })
+
+  (desk, case) = desk_with_one_return()
+  var held = copy desk
+  _ = held.serve([Waiter { seat: SeatId(1), cleared: every_clearance[1] }])
+  var corrected = copy held
+  corrected.correct(SeatId(1), case, TaxNumber("046454286"))
+  expect would_save(held, corrected)
+  expect not would_save(corrected, held)
 }
 
 test "the store refuses to bring back a resolved return" {

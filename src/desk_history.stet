@@ -57,6 +57,7 @@ spec fn Desk.backlog_agrees_with(self, history: History) -> Bool {
         and submitted.case == case
         and @taxpayers.id_of(submitted.number) == filing.filers.stated
         and @taxpayers.id_of(submitted.first_number) == filing.filers.first
+        and (filing.amends is none) == submitted.originals.is_empty()
         and every original in submitted.originals {
           @stands_for(filing.waits_for, original, history)
         }
@@ -126,13 +127,25 @@ pub proof fn originals_come_first(desk: Desk, history: History, seat: SeatId) {
     and every original in held.originals { desk.backlog.row(original) is none }
 }
 
+// The seat's return has that number, or its first original does. A correction replaces only the
+// return's own.
+spec fn Desk.holds_number(self, seat: SeatId, history: History, number: TaxNumber) -> Bool {
+  hold = @holds.row(seat) else return false
+  held = @held_return(seat, history) else return false
+  is_first_number = number.is_same_as(held.first_number)
+  match @backlog.row(hold.case)?.corrected {
+    some(corrected) =>
+      @taxpayers.id_of(number) == corrected or (is_first_number and not held.originals.is_empty())
+    none => number.is_same_as(held.number) or is_first_number
+  }
+}
+
 // Rule 1. Two held returns have no number in common, counting those of their first originals.
 pub proof fn no_number_is_held_twice(desk: Desk, history: History, seat: SeatId, other: SeatId) {
   require desk.is_valid(), desk.agrees_with(history), seat != other
   require desk.holds.row(seat) is not none, desk.holds.row(other) is not none
-  claim desk.held_return(seat, history) is some(a)
-    and desk.held_return(other, history) is some(b)
-    and not a.number.is_same_as(b.number)
-    and not a.number.is_same_as(b.first_number)
-    and not a.first_number.is_same_as(b.first_number)
+  claim desk.held_return(seat, history) is not none and desk.held_return(other, history) is not none
+  claim every number: TaxNumber {
+    not (desk.holds_number(seat, history, number) and desk.holds_number(other, history, number))
+  }
 }

@@ -68,3 +68,34 @@ pub fn receiving_ignores_digits(
     }
   )
 }
+
+fn Desk.refusal_of(edit self, seat: SeatId, case: CaseId, number: ValidNumber) -> Rejection? {
+  @correct(seat, case, number) catch reason { return reason }
+  none
+}
+
+// The same goes for a correction.
+pub fn correcting_ignores_digits(
+  edit desk: Desk,
+  seat: SeatId,
+  case: CaseId,
+  number: ValidNumber,
+  take other_register: Register,
+  other_number: ValidNumber,
+) -> ProofOnly<Bool> fails nothing {
+  claim result
+
+  spec are_alike = desk.taxpayers.id_of(number) == other_register.id_of(other_number)
+    and desk.taxpayers.id_for(number) == other_register.id_for(other_number)
+
+  var twin = Desk { ..copy desk, taxpayers: other_register }
+  refusal = desk.refusal_of(seat, case, number)
+
+  // allow(lost-edit): the twin is only compared.
+  other_refusal = twin.refusal_of(seat, case, other_number)
+  proof_only(
+    if are_alike {
+      refusal == other_refusal and identical(desk, Desk { ..twin, taxpayers: desk.taxpayers })
+    }
+  )
+}

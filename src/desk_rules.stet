@@ -92,6 +92,8 @@ spec fn Desk.is_valid(self) -> Bool {
     and @parks_only_those_that_wait()
     and @finds_each_by_its_reference()
     and @counts_every_note()
+    and @has_enrolled_every_filer()
+    and @corrections_pass_the_check()
     and @taxpayers.is_one_to_one()
 }
 
@@ -142,6 +144,28 @@ spec fn Desk.counts_every_note(self) -> Bool {
     and every case: CaseId {
       if @half_dropped.row(case) is not none { @is_past(case) and @backlog.row(case) is none }
     }
+}
+
+// So nobody holds the taxpayer of a number that's new to the register.
+spec fn Desk.has_enrolled_every_filer(self) -> Bool {
+  (every case: CaseId {
+    if @backlog.row(case) is some(filing) {
+      @taxpayers.knows(filing.filers.stated)
+        and @taxpayers.knows(filing.filers.first)
+        and if filing.corrected is some(taxpayer) { @taxpayers.knows(taxpayer) }
+    }
+  })
+    and every reference: Reference {
+      if @receipts.row(reference) is some(receipt) { @taxpayers.knows(receipt.first_filer) }
+    }
+}
+
+spec fn Desk.corrections_pass_the_check(self) -> Bool {
+  every case: CaseId {
+    if @backlog.row(case) is some(filing) and filing.corrected is some(taxpayer) {
+      filing.needs.reasons.bad_number and @taxpayers.is_valid_id(taxpayer)
+    }
+  }
 }
 
 // So a resolved original's case number is never given to a new return.

@@ -3,10 +3,10 @@
 // Returns go out oldest first, so a case number also says when in the serving its turn came.
 part of desk
 
-// The case that the seat has been handed since `before`.
+// The case that the seat has been handed since `before`. Correcting one isn't a handout.
 spec fn Desk.handed_to(self, before: Desk, seat: SeatId) -> CaseId? {
   hold = try @holds.row(seat)
-  if before.holds.row(seat) == hold { none } else { hold.case }
+  if before.holds.row(seat)?.case == hold.case { none } else { hold.case }
 }
 
 // The examiner is cleared for the case, and had no return yet when its turn came.

@@ -108,12 +108,22 @@ pub Register is store.Tables
 
 pub fn Register.new() -> Register { Register {} }
 
+pub fn Register.find(self, number: TaxNumber) -> TaxpayerId? {
+  claim result == @id_of(number)
+
+  @ids.get(number.disclose())
+}
+
 // Returns the id of the taxpayer with this number, and adds them if they're new.
 pub fn Register.enroll(edit self, number: TaxNumber) -> TaxpayerId {
   claim @id_of(number) == result
   claim result == (old self).id_for(number)
   claim @keeps(old self)
-  claim if (old self).is_one_to_one() { @is_one_to_one() }
+  claim if (old self).is_one_to_one() { @is_one_to_one() and @knows(result) }
+  claim if (old self).id_of(number) is none { not (old self).knows(result) }
+  claim every id: TaxpayerId {
+    if (old self).knows(id) { @knows(id) }
+  }
 
   characters = number.disclose()
   if @ids.get(characters) is some(known) { return known }
@@ -137,6 +147,13 @@ pub spec fn Register.id_of(self, number: TaxNumber) -> TaxpayerId? { @ids.row(nu
 // A new number gets the next id, whatever its digits are.
 pub spec fn Register.id_for(self, number: TaxNumber) -> TaxpayerId {
   @id_of(number) else TaxpayerId(@numbers.size() + 1)
+}
+
+pub spec fn Register.knows(self, id: TaxpayerId) -> Bool { @numbers.row(id) is not none }
+
+// The id is that of a number that passes the check.
+pub spec fn Register.is_valid_id(self, id: TaxpayerId) -> Bool {
+  any number: Text { @ids.row(number) == id and is_valid_number(number.bytes) }
 }
 
 // Every number that `before` knew still belongs to the same taxpayer.
