@@ -27,7 +27,7 @@ In all of these, a suspended return is unresolved and isn't eligible. A correcte
 - A taxpayer is known by the number as written, without spaces and hyphens. An amendment counts as a filing both of its own number and of its first original's.
 - A corrected return counts under its latest correction, in place of its own number as filed. An amendment still counts under its first original's number as filed, whichever of the two is corrected. So a corrected amendment of a blank return still holds up the blank ones.
 - Only a return that was flagged for its number can be corrected. It keeps its reasons, its place and its notes, and an unread reply stays unread. Repeating a correction is `OK`, and is logged again.
-- A correction is refused while another connection holds a return that counts under that number, and after every other refusal. Returns that nobody holds don't stop it.
+- A correction is refused while another connection holds a return that counts under that number. Returns that nobody holds don't stop it. A refused correction isn't logged.
 - An examiner is cleared for a list of reasons, which has to cover all of a return's. An escalated return also needs a senior examiner.
 - However returns become eligible, the oldest one that any waiting examiner is cleared for goes to whichever of those examiners has waited longest. That repeats until no waiting examiner is cleared for an eligible return. An older return that none of them is cleared for holds nobody up.
 - A return is handed out in the same change that frees it. So an examiner whose NEXT arrives while that's being saved gets only what is left.
