@@ -189,7 +189,66 @@ test "a corrected amendment still counts under its first original's number" {
   })
 }
 
-test "an amendment counts under its corrected original's number as filed" {
+// ## Amendments of a corrected return
+
+// A and its amendment B have that number. Ann has corrected and resolved A, and holds B.
+fn with_its_amendment_held(number: Str, number_of_c: Str, scene: fn()) {
+  with_a_held(number, () => {
+    submit("B", number, [], amends: "A")
+    submit("C", number_of_c, [:missing_schedule])
+    correct("ann", 1, right)
+    expect send("ann", "RESOLVE 1") == "OK"
+    expect send("ann", "NEXT 0")
+      == `OK {"case":2,"reference":"B","number":"`
+        + number
+        + `","reasons":["bad_number"],"amends":"A"}`
+    scene()
+  })
+}
+
+test "an amendment holds up the taxpayer that its original was corrected to" {
+  with_its_amendment_held(wrong, right, () => {
+    expect next_case("bo") is none
+    expect send("ann", "RESOLVE 2") == "OK"
+    expect next_case("bo") == 3
+  })
+}
+
+test "a later amendment counts under its original's latest correction, even after a restart" {
+  with_a_held(wrong, () => {
+    correct("ann", 1, another)
+    correct("ann", 1, right)
+    expect send("ann", "RESOLVE 1") == "OK"
+    kill()
+    start([])
+    reconnect(["office", "ann", "bo", "fay"])
+    submit("B", right, [:missing_schedule])
+    submit("C", wrong, [], amends: "A")
+    submit("D", another, [:missing_schedule])
+    expect ["ann", "bo", "fay"].map(name => next_case(name)) == [some(2), some(4), none]
+    expect send("ann", "RESOLVE 2") == "OK"
+    expect next_case("fay") == 3
+  })
+}
+
+test "a blank amendment holds up the blank returns until it's corrected too" {
+  with_its_amendment_held("", "", () => {
+    start_waiting(["bo"])
+    correct("ann", 2, right)
+    expect case_in(receive("bo")) == 3
+  })
+}
+
+test "a return can't be corrected to the number that a held amendment's original was" {
+  with_its_amendment_held(wrong, "", () => {
+    expect next_case("bo") == 3
+    expect send("bo", correct_line(3, right)) == "ERR taxpayer_held"
+    expect send("ann", "RESOLVE 2") == "OK"
+    correct("bo", 3, right)
+  })
+}
+
+test "an amendment doesn't count under its corrected original's number as filed" {
   with_a_held(wrong, () => {
     correct("ann", 1, right)
     expect send("ann", "RESOLVE 1") == "OK"
@@ -198,6 +257,7 @@ test "an amendment counts under its corrected original's number as filed" {
     submit("D", right, [:missing_schedule])
     expect next_case("ann") == 2
     correct("ann", 2, another)
-    expect next_case("bo") == 4
+    expect next_case("bo") == 3
+    expect next_case("fay") is none
   })
 }
