@@ -1,8 +1,5 @@
 # Notes
 
-## Open questions
-- **What should happen when a return is corrected to a number that another examiner's return counts under?** The ticket has the holder get `OK` and go on holding it, which would break rule 1. For now CORRECT gets `ERR taxpayer_held`, and works once that other hold ends. The other way would be to save the correction and end the corrector's hold.
-
 ## Rules that must always hold
 1. Two examiners never hold filings of the same taxpayer at the same time.
 2. An amended return is never handed out while its original is unresolved.
@@ -19,15 +16,15 @@
 13. A correction is saved before it's confirmed, and everyone who is later handed the return sees the latest one.
 14. Only a return's holder can correct it, and only to a number that passes its check.
 
-In all of these, a suspended return is unresolved and isn't eligible. A corrected return is a filing of its corrected number's taxpayer, but rule 4 goes by the number as filed.
+In all of these, a suspended return is unresolved and isn't eligible. A corrected return is a filing of its corrected number's taxpayer, and so is every amendment whose first original it is. But rule 4 goes by the number as filed.
 
 ## Other rules
 - A number passes if it has nine digits and the last is the Luhn check digit of the others. Anything else, even a blank, is flagged.
 - The oldest return is the one that the desk received first, whatever its filing date. It keeps its place when it's handed back, escalated or suspended. So whoever hands one back may be given it again.
 - A taxpayer is known by the number as written, without spaces and hyphens. An amendment counts as a filing both of its own number and of its first original's.
-- A corrected return counts under its latest correction, in place of its own number as filed. An amendment still counts under its first original's number as filed, whichever of the two is corrected. So a corrected amendment of a blank return still holds up the blank ones.
+- A corrected return counts under its latest correction, in place of its own number as filed. An amendment counts under its first original's latest correction, in place of that original's number as filed, whenever it arrives. The numbers and corrections of amendments in between don't count. If an earlier build resolved the original and dropped its correction, the number as filed counts.
 - Only a return that was flagged for its number can be corrected. It keeps its reasons, its place and its notes, and an unread reply stays unread. Repeating a correction is `OK`, and is logged again.
-- A correction is refused while another connection holds a return that counts under that number. Returns that nobody holds don't stop it. A refused correction isn't logged.
+- A correction gets `ERR taxpayer_held` while another connection holds a return that counts under that number. Returns that nobody holds don't stop it. A refused correction isn't logged.
 - An examiner is cleared for a list of reasons, which has to cover all of a return's. An escalated return also needs a senior examiner.
 - However returns become eligible, the oldest one that any waiting examiner is cleared for goes to whichever of those examiners has waited longest. That repeats until no waiting examiner is cleared for an eligible return. An older return that none of them is cleared for holds nobody up.
 - A return is handed out in the same change that frees it. So an examiner whose NEXT arrives while that's being saved gets only what is left.

@@ -162,6 +162,27 @@ test "the desk hands out what the model does, and loses no return" {
   })
 }
 
+// One examiner works through the backlog, so that chains of amendments outlive their originals.
+test "whichever returns of a chain are corrected, a held one holds up just its taxpayers' others" {
+  simulate(() => {
+    var desk = Desk(), model = Model {}
+    examiner = Waiter { seat: SeatId(0), cleared: Clearance { reasons: Reasons.of(Reason.all) } }
+    for _ in 0..30 {
+      for _ in 0..Sim.below(4) { submit_any(edit desk, edit model) }
+      _ = desk.serve([examiner])
+      case = model.hand_out(0, Reason.all, is_senior: false) else continue
+      for _ in 0..Sim.below(3) { correct_to_any_number(edit desk, edit model, 0, case - 1) }
+      for at in 0..model.returns.size {
+        expect (desk.needs_if_eligible(CaseId(at + 1)) is not none) == model.is_eligible(at)
+      }
+
+      desk.finish(SeatId(0), CaseId(case), :resolved)
+      model.returns[case - 1].holder = none
+      model.returns[case - 1].is_resolved = true
+    }
+  })
+}
+
 test "a change that was overtaken serves the newer line" {
   var desk = Desk()
   waiter = Waiter { seat: SeatId(1), cleared: every_clearance[1] }

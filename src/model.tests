@@ -62,10 +62,12 @@ fn Model.originals(self, at: Int) -> List<ModelReturn> {
   [@returns[original]] + @originals(original)
 }
 
+fn ModelReturn.latest_number(self) -> Text { @corrected else @number }
+
 fn Model.numbers(self, at: Int) -> List<Text> {
-  own = @returns[at].corrected else @returns[at].number
+  own = @returns[at].latest_number()
   first_original = @originals(at).last() else return [own]
-  [own, first_original.number]
+  [own, first_original.latest_number()]
 }
 
 pub fn Model.is_eligible(self, at: Int) -> Bool {
