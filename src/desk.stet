@@ -73,6 +73,10 @@ pub type Desk {
   // The unresolved returns, including those that are held or suspended.
   backlog: store.Table<CaseId, Filing, store.InMemory, BacklogIndexes> = store.Table(),
 
+  // For each resolved return that was a corrected original, or that amended one however far back,
+  // that original's last correction. An amendment finds it under the case that it waited for.
+  first_corrections: store.Table<CaseId, TaxpayerId> = store.Table(),
+
   // Each unresolved return's notes, numbered from 0 in the order that they were added.
   notes: store.Table<(CaseId, Int), Note> = store.Table(),
 
@@ -181,6 +185,14 @@ pub fn Desk.new() -> Desk { Desk {} }
 
 fn Desk.unresolved_filing(self, case: CaseId) -> Filing {
   @backlog.get(case) else panic("a case that's queued or held is in the backlog")
+}
+
+// This is right for an amendment once it has nothing to wait for. By then its first original is
+// resolved, and can't be corrected again.
+fn Desk.counts_under(self, filing: Filing) -> Filers {
+  filers = filing.corrected_filers()
+  awaited = filing.waits_for else return filers
+  Filers { ..filers, first: @first_corrections.get(awaited) else filers.first }
 }
 
 // ## Receiving
@@ -337,7 +349,7 @@ fn Desk.is_eligible(self, filing: Filing) -> Bool {
 
   if filing.suspended_until is not none or filing.is_parked { return false }
   if filing.waits_for is some(original) and @backlog.has(original) { return false }
-  filers = filing.counts_under()
+  filers = @counts_under(filing)
   not @is_held(filers.stated) and not @is_held(filers.first)
 }
 
@@ -412,7 +424,8 @@ fn Desk.hand_out(edit self, line: [Waiter]) -> Size? {
     place < line.size
       and @holds.row(line[place].seat) is some(hold)
       and (old self).is_first_for(line, place, hold.case)
-      and @backlog.row(hold.case)?.counts_under() == hold.filers
+      and @backlog.row(hold.case) is some(filing)
+      and @counts_under(filing) == hold.filers
   }
 
   // No older return could have been handed out, and nobody is turned away while one could.
@@ -425,7 +438,7 @@ fn Desk.hand_out(edit self, line: [Waiter]) -> Size? {
   }
 
   (case, place) = try @oldest_for(line)
-  @holds.insert(line[place].seat, Hold { case, filers: @unresolved_filing(case).counts_under() })
+  @holds.insert(line[place].seat, Hold { case, filers: @counts_under(@unresolved_filing(case)) })
   place
 }
 
@@ -547,7 +560,7 @@ pub fn Desk.correct(edit self, seat: SeatId, case: CaseId, number: ValidNumber) 
   }
 
   filing.corrected = @taxpayers.enroll(number)
-  @holds.put(seat, Hold { case, filers: filing.counts_under() })
+  @holds.put(seat, Hold { case, filers: @counts_under(filing) })
   @backlog.put(case, filing)
 }
 
@@ -614,6 +627,8 @@ pub fn Desk.finish(edit self, seat: SeatId, case: CaseId, outcome: Outcome, note
     :resolved => {
       if filing.note_count > notes_shown { fail Rejection.unread }
       spec before = self
+      first = @counts_under(filing).first
+      if first != filing.filers.first { @first_corrections.put(case, first) }
       @backlog.remove(case)
       @unpark_amendments(case)
       @drop_notes(case)

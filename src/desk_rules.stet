@@ -26,7 +26,7 @@ spec fn Desk.awaits_original(self, filing: Filing) -> Bool {
 
 spec fn Desk.is_free(self, filing: Filing) -> Bool {
   filing.suspended_until is none and not @awaits_original(filing) and every seat: SeatId {
-    if @holds.row(seat) is some(hold) { not share_a_taxpayer(hold.filers, filing.counts_under()) }
+    if @holds.row(seat) is some(hold) { not share_a_taxpayer(hold.filers, @counts_under(filing)) }
   }
 }
 
@@ -109,7 +109,7 @@ spec fn Desk.holds_are_for_workable_returns(self) -> Bool {
   every seat: SeatId {
     if @holds.row(seat) is some(hold) {
       @backlog.row(hold.case) is some(filing)
-        and filing.counts_under() == hold.filers
+        and @counts_under(filing) == hold.filers
         and not @awaits_original(filing)
         and filing.suspended_until is none
     }
@@ -192,6 +192,7 @@ pub proof fn restarted_desk_is_valid(desk: Desk, history: History) {
     taxpayers: desk.taxpayers,
     receipts: desk.receipts,
     backlog: desk.backlog,
+    first_corrections: desk.first_corrections,
     notes: desk.notes,
     half_dropped: desk.half_dropped,
     comeback_count: desk.comeback_count,

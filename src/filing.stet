@@ -35,8 +35,8 @@ pub data Filing {
   corrected: TaxpayerId? = none,
 }
 
-// A correction takes the place of the return's own number, and never of its first original's.
-pub fn Filing.counts_under(self) -> Filers {
+// Its filers after its own correction. Only the desk knows of any to its first original.
+pub fn Filing.corrected_filers(self) -> Filers {
   corrected = @corrected else return @filers
   Filers { stated: corrected, first: if @amends is none { corrected } else { @filers.first } }
 }
