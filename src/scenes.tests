@@ -16,6 +16,7 @@ const staff_file = `
     "dee": {"examines": ["mismatched_totals"], "senior": true},
     "eli": {"examines": ["missing_schedule"]},
     "fay": {"examines": ["bad_number", "mismatched_totals", "missing_schedule"], "senior": true},
+    "gil": {"examines": ["bad_number"]},
     "sue": {"supervises": true}
   }
   `
@@ -23,7 +24,7 @@ const staff_file = `
 pub fn token_of(name: Str) -> Text { "token-for-the-tests-{name}" }
 
 pub fn with_server(scene: fn()) {
-  names = ["office", "ann", "bo", "cy", "dee", "eli", "fay", "sue"]
+  names = ["office", "ann", "bo", "cy", "dee", "eli", "fay", "gil", "sue"]
   tokens = names.map(name => "{name}:{token_of(name)}").join(",")
   scenarios.run(
     main.main,

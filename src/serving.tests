@@ -1,6 +1,7 @@
 // Who gets which return when several examiners are waiting, tested on the real main.
 //
-// Ann and Bo are cleared for every reason, Cy only for totals, and Eli only for schedules.
+// Ann and Bo are cleared for every reason, Cy only for totals, Eli only for schedules, and Gil
+// only for numbers.
 import json
 import sim
 import tasks
@@ -127,6 +128,27 @@ test "those who were waiting are served before the holder's next request is read
     start_waiting(["cy"])
     expect send("ann", "RESOLVE 1\nNEXT 0") == "OK\nNONE"
     expect handed_to("cy") == 3
+  })
+}
+
+test "blank returns go out oldest first, though one is passed over and another comes back" {
+  with_server(() => {
+    sign_in(["office", "ann", "gil"])
+    for name in ["A", "B", "C", "D"] {
+      submit(name, "", if name == "B" { [:mismatched_totals] } else { [] })
+    }
+
+    expect next_case("ann") == 1
+    start_waiting(["gil"])
+    suspend("ann", 1, 3600, "asked")
+    expect handed_to("gil") == 3
+    scenes.reply("A", "answered")
+    expect next_case("ann") is none
+    expect send("gil", "RESOLVE 3") == "OK"
+    for case in [1, 2, 4] {
+      expect next_case("ann") == case
+      expect send("ann", "RESOLVE {case}") == "OK"
+    }
   })
 }
 

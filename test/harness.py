@@ -62,6 +62,12 @@ class Client:
         assert reply.startswith("OK {"), reply
         return json.loads(reply[3:])
 
+    def start_waiting(self):
+        assert self.send("RESOLVE 0\nNEXT") == "ERR not_held"  # This is sent as the wait begins.
+
+    def close(self):
+        self.stream.close()
+
 
 def submission(reference, number, **fields):
     fields = {"reference": reference, "number": number, "total": 1, "lines": [], **fields}
@@ -83,6 +89,17 @@ def correction(case, number):
 def in_parallel(count, work):
     with ThreadPoolExecutor(count) as pool:
         return list(pool.map(work, range(count)))
+
+
+def submit_all(lines, senders=50):
+    def submit_share(sender):
+        office, share = Client("office"), lines[sender::senders]
+        for at in range(0, len(share), 100):
+            batch = share[at:at + 100]
+            replies = [office.send("\n".join(batch))] + [office.receive() for _ in batch[1:]]
+            assert all(reply.startswith("OK {") for reply in replies), replies
+
+    in_parallel(senders, submit_share)
 
 
 def fill_the_desk():

@@ -3,20 +3,9 @@
 import statistics
 import time
 
-from harness import Client, in_parallel, server, submission, suspension
+from harness import Client, in_parallel, server, submission, submit_all, suspension
 
 PILE, SENDERS, TIMED = 50_000, 50, 200
-
-
-def submit_all(lines):
-    def submit_share(sender):
-        office, share = Client("office"), lines[sender::SENDERS]
-        for at in range(0, len(share), 100):
-            batch = share[at:at + 100]
-            replies = [office.send("\n".join(batch))] + [office.receive() for _ in batch[1:]]
-            assert all(reply.startswith("OK {") for reply in replies), replies
-
-    in_parallel(SENDERS, submit_share)
 
 
 def suspend_share(_):
