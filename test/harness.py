@@ -28,15 +28,15 @@ def command(folder, staff=STAFF):
 
 
 @contextlib.contextmanager
-def server(staff=STAFF, **settings):
+def server(staff=STAFF, folder=None, **settings):
     tokens = ",".join(f"{name}:{token_of(name)}" for name in staff)
-    with tempfile.TemporaryDirectory(dir=".") as folder, open("desk.log", "a") as log:
-        process = subprocess.Popen(command(folder, staff),
+    with tempfile.TemporaryDirectory(dir=".") as new_folder, open("desk.log", "a") as log:
+        process = subprocess.Popen(command(folder or new_folder, staff),
                                    env={**os.environ, "TOKENS": tokens, **settings},
                                    stdout=subprocess.PIPE, stderr=log)
         try:
             assert process.stdout.readline().startswith(b"listening on ")
-            yield
+            yield process
             process.terminate()
             assert process.wait(30) == 0
         finally:
