@@ -13,10 +13,11 @@ const interval = 200ms
 // The store refuses every change while its disk is failing, and each refusal is logged.
 const retry_delay = 1s
 
-// Ends every suspension that fell due while the server was stopped. Call this before it listens.
+// Finds the piles in an earlier build's data, and ends every suspension that fell due while the
+// server was stopped. Call this before it listens.
 pub fn catch_up() {
   loop {
-    has_more = end_some_suspensions() catch failure {
+    has_more = (list_some_cases() or end_some_suspensions()) catch failure {
       if tasks.sleep(pause_after(failure)) is :woke { continue } else { tasks.quit(1) }
     }
 
@@ -40,6 +41,18 @@ fn do_chores() -> Duration {
 fn pause_after(failure: error.Error) -> Duration {
   event_log.record_failed_change(failure)
   retry_delay
+}
+
+// Returns whether there were any to list.
+fn list_some_cases() -> Bool {
+  if not database.state().has_unlisted_cases() { return false }
+  lobby.change_desk((desk, tx, _) => {
+    tx.allow_when_full()
+    desk.list_more_cases()
+    (true, [])
+  }) catch Rejection(_) {
+    panic("a chore is never rejected")
+  }
 }
 
 // Returns whether more may be due.

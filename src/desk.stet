@@ -6,7 +6,7 @@ import server/store
 import ./backlog
 import ./clearance { Clearance, every_clearance }
 import ./event_log { Entry }
-import ./filing { CaseId, Filers, Filing, Outcome, Reference }
+import ./filing { CaseId, Filers, Filing, Outcome, Pile, Reference }
 import ./note { Note }
 import ./rejection { Rejection }
 import ./tax_number { Register, TaxNumber, TaxpayerId, ValidNumber }
@@ -31,14 +31,11 @@ data Receipt { first_filer: TaxpayerId, amendments_wait_for: CaseId? }
 // Its filers are those that the return counts under now.
 data Hold { case: CaseId, filers: Filers }
 
-// There's a queue for each clearance that a return can need, so an examiner's search never passes
-// over returns that they aren't cleared for. Nor does it pass over those that are suspended or
-// parked, which aren't in a queue.
 data BacklogIndexes {
-  queue: store.Index<Clearance>,
+  unsuspended: store.Index<Clearance>,
   suspended: store.Index<Clearance>,
   due: store.Index<Moment>,
-  parked: store.Index<Clearance>,
+  pile: store.Index<Pile>,
   parked_behind: store.Index<CaseId>,
 }
 
@@ -47,12 +44,11 @@ BacklogIndexes is store.Indexes<CaseId, Filing> {
     if filing.suspended_until is some(until) {
       @suspended.add(filing.needs)
       @due.add(until)
-    } else if filing.is_parked {
-      @parked.add(filing.needs)
     } else {
-      @queue.add(filing.needs)
+      @unsuspended.add(filing.needs)
     }
 
+    if filing.pile() is some(pile) { @pile.add(pile) }
     if filing.is_parked and filing.waits_for is some(original) { @parked_behind.add(original) }
   }
 }
@@ -72,6 +68,14 @@ pub type Desk {
 
   // The unresolved returns, including those that are held or suspended.
   backlog: store.Table<CaseId, Filing, store.InMemory, BacklogIndexes> = store.Table(),
+
+  // The oldest return of each pile, which are all that a search visits. There's a queue of them for
+  // each clearance, so an examiner's search never passes over one that they aren't cleared for.
+  fronts: store.Table<(Clearance, CaseId), ()> = store.Table(),
+
+  // How many returns `fronts` takes into account. That's all of them, unless the data is from a
+  // build that had no piles.
+  cases_listed: Size = 0,
 
   // For each resolved return that was a corrected original, or that amended one however far back,
   // that original's last correction. An amendment finds it under the case that it waited for.
@@ -195,6 +199,45 @@ fn Desk.counts_under(self, filing: Filing) -> Filers {
   Filers { ..filers, first: @first_corrections.get(awaited) else filers.first }
 }
 
+// ## Piles
+
+// Adds, replaces or removes a return. Any edit that may change its pile has to come through here.
+fn Desk.set_filing(edit self, case: CaseId, take filing: Filing?) {
+  (left, joined) = (@backlog.get(case)?.pile(), filing?.pile())
+  match take filing {
+    some(kept) => @backlog.put(case, kept)
+    none => @backlog.remove(case)
+  }
+
+  if left is some(pile) {
+    @fronts.remove((pile.needs, case))
+    @list_front(pile)
+  }
+
+  if joined is some(pile) { @list_front(pile) }
+}
+
+// The second oldest may have been the front, until an older return joined the pile.
+fn Desk.list_front(edit self, pile: Pile) {
+  oldest = @backlog.all_with_key(it => it.pile, pile).limit(2).keys()
+  front = oldest.first() else return
+  if @fronts.has((pile.needs, front)) { return }
+  @fronts.insert((pile.needs, front), ())
+  if oldest.get(1) is some(second) { @fronts.remove((pile.needs, second)) }
+}
+
+pub fn Desk.has_unlisted_cases(self) -> Bool { @cases_listed < @case_count() }
+
+// Lists the fronts of some more of the returns that an earlier build received.
+pub fn Desk.list_more_cases(edit self) {
+  cases = @backlog.all().after(CaseId(@cases_listed)).limit(rows_per_change).keys()
+  for case in cases {
+    if @unresolved_filing(case).pile() is some(pile) { @list_front(pile) }
+  }
+
+  @cases_listed = if cases.last() is some(last) { Int(last) } else { @case_count() }
+}
+
 // ## Receiving
 
 // Gives the return a case number, and adds it to the backlog if it fails validation.
@@ -268,7 +311,8 @@ pub fn Desk.receive(edit self, tax_return: TaxReturn) -> (CaseId, Filing) {
     amendments_wait_for: if filing.is_flagged() { case } else { filing.waits_for },
   })
 
-  if filing.is_flagged() { @backlog.insert(case, filing) }
+  if filing.is_flagged() { @set_filing(case, filing) }
+  if @cases_listed + 1 == Int(case) { @cases_listed += 1 }
   (case, filing)
 }
 
@@ -311,7 +355,7 @@ fn Desk.unpark_amendments(edit self, original: CaseId) {
       }
     }
 
-    _ = @backlog.update(case, filing => filing.is_parked = false)
+    @set_filing(case, Filing { ..@unresolved_filing(case), is_parked: false })
   }
 }
 
@@ -359,8 +403,10 @@ fn Desk.oldest_in_queue(self, needs: Clearance) -> CaseId? {
     if @is_queued(case, needs) { result is some(oldest) and oldest <= case }
   }
 
-  for row in @backlog.all_with_key(it => it.queue, needs) {
-    if @is_eligible(row.value()) { return row.key() }
+  if @has_unlisted_cases() { panic("every case is listed before the server listens") }
+  for row in @fronts.all().under(needs) {
+    (_, case) = row.key()
+    if @needs_if_eligible(case) == needs { return case }
   }
 
   none
@@ -561,7 +607,7 @@ pub fn Desk.correct(edit self, seat: SeatId, case: CaseId, number: ValidNumber) 
 
   filing.corrected = @taxpayers.enroll(number)
   @holds.put(seat, Hold { case, filers: @counts_under(filing) })
-  @backlog.put(case, filing)
+  @set_filing(case, filing)
 }
 
 fn Desk.is_held_by_another(self, taxpayer: TaxpayerId, seat: SeatId) -> Bool {
@@ -629,7 +675,7 @@ pub fn Desk.finish(edit self, seat: SeatId, case: CaseId, outcome: Outcome, note
       spec before = self
       first = @counts_under(filing).first
       if first != filing.filers.first { @first_corrections.put(case, first) }
-      @backlog.remove(case)
+      @set_filing(case, none)
       @unpark_amendments(case)
       @drop_notes(case)
       proof resolving_follows_history(before, self, case)
@@ -637,7 +683,7 @@ pub fn Desk.finish(edit self, seat: SeatId, case: CaseId, outcome: Outcome, note
     :escalated => {
       if filing.needs.is_senior { fail Rejection.escalated }
       filing.needs.is_senior = true
-      @backlog.put(case, filing)
+      @set_filing(case, filing)
     }
     :handed_back => {}
   }
@@ -667,7 +713,7 @@ pub fn Desk.suspend(
   var filing = @held_filing(seat, case)
   if filing.note_count > notes_shown { fail Rejection.unread }
   filing.suspended_until = until
-  @backlog.put(case, filing)
+  @set_filing(case, filing)
   @add_note(case, why)
   @holds.remove(seat)
 }
@@ -705,7 +751,7 @@ fn Desk.end_suspension(edit self, case: CaseId) {
   var filing = @unresolved_filing(case)
   if filing.suspended_until is none { return }
   filing.suspended_until = none
-  @backlog.put(case, filing)
+  @set_filing(case, filing)
   @comeback_count += 1
 }
 
@@ -808,9 +854,7 @@ pub fn Desk.case_count(self) -> Size { @receipts.size() }
 pub fn Desk.count_unresolved(self, needs: Clearance) -> Int {
   claim result == @unsuspended_size(needs) + @suspended_size(needs)
 
-  @backlog.count_by(it => it.queue, needs)
-    + @backlog.count_by(it => it.parked, needs)
-    + @count_suspended(needs)
+  @backlog.count_by(it => it.unsuspended, needs) + @count_suspended(needs)
 }
 
 pub fn Desk.count_suspended(self, needs: Clearance) -> Int {

@@ -132,6 +132,12 @@ fn expect_backlog(desk: Desk, model: Model) {
   }
 }
 
+// A front too many would only slow the searches, so the model can't see it.
+fn expect_one_front_for_each_pile(desk: Desk) {
+  piles = desk.backlog.all().values().filter_map(filing => filing.pile())
+  expect desk.fronts.size() == Set.of(piles).size
+}
+
 test "the desk hands out what the model does, and loses no return" {
   simulate(() => {
     var desk = Desk(), model = Model {}
@@ -157,6 +163,7 @@ test "the desk hands out what the model does, and loses no return" {
     }
 
     expect_backlog(desk, model)
+    expect_one_front_for_each_pile(desk)
     expect desk.notes.size()
       == model.returns.filter(each => each.is_open()).sum(each => each.notes.size)
   })
@@ -183,6 +190,29 @@ test "whichever returns of a chain are corrected, a held one holds up just its t
   })
 }
 
+fn badly_numbered(reference: Reference, number: Str) -> TaxReturn {
+  TaxReturn {
+    reference,
+    number: TaxNumber(number),
+    total: 0,
+    lines: [],
+    required: [],
+    attached: [],
+  }
+}
+
+test "the fronts of an earlier build's piles are found, however many changes it takes" {
+  var desk = Desk()
+  for at in 0..2 * rows_per_change + 1 {
+    _ = desk.receive(badly_numbered("return {at}", "{at / 2}"))
+  }
+
+  var upgraded = Desk { ..copy desk, fronts: store.Table(), cases_listed: 0 }
+  while upgraded.has_unlisted_cases() { upgraded.list_more_cases() }
+  expect upgraded.fronts.all().keys() == desk.fronts.all().keys()
+  expect upgraded.fronts.size() == rows_per_change + 1
+}
+
 test "a change that was overtaken serves the newer line" {
   var desk = Desk()
   waiter = Waiter { seat: SeatId(1), cleared: every_clearance[1] }
@@ -202,15 +232,7 @@ test "the desk learns that the server is stopping, though nobody has left the li
 // Returns a desk that has one return, which isn't held.
 fn desk_with_one_return() -> (Desk, CaseId) {
   var desk = Desk()
-  (case, _) = desk.receive(TaxReturn {
-    reference: "a",
-    number: TaxNumber(""),
-    total: 0,
-    lines: [],
-    required: [],
-    attached: [],
-  })
-
+  (case, _) = desk.receive(badly_numbered("a", ""))
   (desk, case)
 }
 

@@ -75,8 +75,7 @@ spec fn Desk.added_note(self, before: Desk, case: CaseId, added: Note, until: Mo
 
 // The store stops counting at a size that no memory could hold.
 pub spec fn Desk.unsuspended_size(self, needs: Clearance) -> Int {
-  min(@backlog.rows_with(it => it.queue, needs).size(), 1 << 50)
-    + min(@backlog.rows_with(it => it.parked, needs).size(), 1 << 50)
+  min(@backlog.rows_with(it => it.unsuspended, needs).size(), 1 << 50)
 }
 
 pub spec fn Desk.suspended_size(self, needs: Clearance) -> Int {

@@ -14,6 +14,8 @@ pub type CaseId = distinct Int
 // original had, and then it counts as a filing of both.
 pub data Filers { stated: TaxpayerId, first: TaxpayerId }
 
+pub Filers is Ordered
+
 pub data Filing {
   reference: Reference,
   filers: Filers,  // as it was filed
@@ -39,6 +41,21 @@ pub data Filing {
 pub fn Filing.corrected_filers(self) -> Filers {
   corrected = @corrected else return @filers
   Filers { stated: corrected, first: if @amends is none { corrected } else { @filers.first } }
+}
+
+// Returns that are alike in all that decides who may take them, and when. So either all of a pile
+// are eligible or none is, and a search needs to look only at the oldest.
+pub data Pile { needs: Clearance, filers: Filers, waits_for: CaseId }
+
+pub Pile is Ordered
+
+// A key can't have an optional part.
+const no_case = CaseId(0)
+
+// A return that's suspended or parked isn't in a pile.
+pub fn Filing.pile(self) -> Pile? {
+  if @suspended_until is not none or @is_parked { return none }
+  Pile { needs: @needs, filers: @corrected_filers(), waits_for: @waits_for else no_case }
 }
 
 pub fn Filing.is_flagged(self) -> Bool { not @needs.reasons.is_empty() }

@@ -48,7 +48,18 @@ def a_return_with_very_many_amendments_can_be_resolved():
         assert examiner.send(f"RESOLVE {case}") == "OK"
 
 
+def so_can_one_whose_amendments_each_start_a_pile():
+    office, examiner = Client("office"), Client("ann")
+    office.ask(submission("o" * 64, ""))
+    submit_all([submission(f"{n:064}", f"{n}", amends=None if n % 100 else "o" * 64)
+                for n in range(PILE)])
+    for case in [1, 2]:
+        assert examiner.ask("NEXT 0")["case"] == case
+        assert examiner.send(f"RESOLVE {case}") == "OK"
+
+
 for check in [handouts_pass_over_neither_the_suspended_nor_their_amendments,
-              a_return_with_very_many_amendments_can_be_resolved]:
+              a_return_with_very_many_amendments_can_be_resolved,
+              so_can_one_whose_amendments_each_start_a_pile]:
     with server():
         check()
