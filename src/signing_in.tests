@@ -1,0 +1,29 @@
+// Tokens that are short or wrongly set, tested on the real main.
+import server/scenarios { checkpoint, start, write_bytes }
+import ./main
+import ./scenes { send }
+
+with scenarios
+
+// The server isn't running when the scene begins.
+fn with_tokens(tokens: Str, staff_file: Str, scene: fn()) {
+  scenarios.run(
+    main.main,
+    autostart: false,
+    settings: ["--listen", "127.0.0.1:8090", "--staff", "staff.json", "TOKENS={tokens}"],
+    files: [("staff.json", staff_file)],
+    scene,
+  )
+}
+
+test "a token of 15 bytes gets a warning and signs nobody in, and one of 16 works" {
+  with_tokens("a:0123456789abcde,b:0123456789abcdef", `{"a": {}, "b": {}}`, () => {
+    since = checkpoint()
+    start([])
+    refusal = write_bytes("a", "LOGIN 0123456789abcde\n", 1s)
+    expect refusal.bytes() == "ERR denied\n" and refusal.is_closed()
+    expect send("b", "LOGIN 0123456789abcdef") == "OK"
+    expect since.was_logged("a token under 16 bytes")
+    expect since.places_reached("0123456789abcde") == []
+  })
+}
