@@ -27,3 +27,11 @@ test "a token of 15 bytes gets a warning and signs nobody in, and one of 16 work
     expect since.places_reached("0123456789abcde") == []
   })
 }
+
+test "a token in TOKENS works just when it has 16 bytes, however many characters that is" {
+  token = each("k", "é").repeat(each(1..18))
+  with_tokens("a:{token}", `{"a": {}}`, () => {
+    start([])
+    expect send("a", "LOGIN {token}") == if token.size < 16 { "ERR denied" } else { "OK" }
+  })
+}

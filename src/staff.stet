@@ -48,6 +48,8 @@ pub fn Staff.load(file: Path) -> Staff {
 }
 
 pub fn Staff.sign_in(self, socket: net.Conn, token: Str) -> Member {
+  claim if succeeds { token.size >= 16 }
+
   match auth_throttle.verify_token_text(socket, token, @tokens) {
     :valid(name) => Member { name, rights: @rights.get(name) else panic("load checked each name") }
     :invalid => fail Rejection.denied

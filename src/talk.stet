@@ -22,6 +22,9 @@ pub const options: listener.Options = listener.Options {
 }
 
 pub fn handle_connection(edit connection: listener.Connection, staff: Staff) {
+  // There's no other way in.
+  claim before Session.new(member, _) { Staff.sign_in returned member }
+
   connection.mark_idle()
   line = connection.read_line(max_login_size)
   member = staff.sign_in(connection.socket, protocol.parse_login(line)) catch reason {
