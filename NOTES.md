@@ -15,6 +15,7 @@
 12. Only a return's holder is ever shown its notes.
 13. A correction is saved before it's confirmed, and everyone who is later handed the return sees the latest one.
 14. Only a return's holder can correct it, and only to a number that passes its check.
+15. No token under 16 bytes signs anyone in.
 
 In all of these, a suspended return is unresolved and isn't eligible. A corrected return is a filing of its corrected number's taxpayer, and so is every amendment whose first original it is. But rule 4 goes by the number as filed.
 

@@ -8,6 +8,9 @@ import ./clearance { Clearance }
 import ./reasons { Reason, Reasons }
 import ./rejection { Rejection }
 
+// A shorter token could be guessed, since local and private addresses may try any number of them.
+const min_token_size = 16
+
 // An entry in the staff file. Whatever it leaves out is forbidden.
 pub data Rights is Json {
   submits: Bool = false,
@@ -50,7 +53,14 @@ pub fn Staff.load(file: Path) -> Staff {
 pub fn Staff.sign_in(self, socket: net.Conn, token: Str) -> Member {
   claim if succeeds { token.size >= 16 }
 
-  match auth_throttle.verify_token_text(socket, token, @tokens) {
+  // A short token is checked against none, so that it counts toward the limit on wrong ones.
+  outcome = if token.size < min_token_size {
+    auth_throttle.verify_token_text(socket, token, config.empty_tokens())
+  } else {
+    auth_throttle.verify_token_text(socket, token, @tokens)
+  }
+
+  match outcome {
     :valid(name) => Member { name, rights: @rights.get(name) else panic("load checked each name") }
     :invalid => fail Rejection.denied
     :try_later => fail Rejection.busy
