@@ -1,5 +1,5 @@
 // Tokens that are short or wrongly set, tested on the real main.
-import server/scenarios { checkpoint, start, write_bytes }
+import server/scenarios { checkpoint, run_command, start, write_bytes }
 import ./main
 import ./scenes { send }
 
@@ -33,5 +33,22 @@ test "a token in TOKENS works just when it has 16 bytes, however many characters
   with_tokens("a:{token}", `{"a": {}}`, () => {
     start([])
     expect send("a", "LOGIN {token}") == if token.size < 16 { "ERR denied" } else { "OK" }
+  })
+}
+
+// Returns all that the server wrote.
+fn refusal_to_start() -> Text {
+  run = run_command("--listen 127.0.0.1:8090 --staff staff.json")
+  expect run.exit_code == 2 and run.stdout == ""
+  run.stderr
+}
+
+test "a pair that's the wrong way round stops the server, and its token isn't quoted" {
+  with_tokens("0123456789abcdef0:supervisor-on-nights", `{"supervisor-on-nights": {}}`, () => {
+    refusal = refusal_to_start()
+    expect not refusal.contains("0123456789abcdef0")
+    for words in ["TOKENS", "isn't in the staff file", "name:token"] {
+      expect refusal.contains(words)
+    }
   })
 }
