@@ -14,9 +14,9 @@ limits src/main.stet
   // So is a note, which may quote one.
   only src/handout may use src/note.NoteText.disclose
 
-  // The modules that handle a return can't put text in the log. Main and staff report on startup.
+  // The modules that handle a return or a token can't put text in the log. Main reports on startup.
   only src/event_log, src/main may use Log except LogLine
-  only src/event_log, src/main, src/staff may use LogLine
+  only src/event_log, src/main may use LogLine
 
   // Events reach the log in the order of their changes.
   only src/lobby may use src/event_log.record

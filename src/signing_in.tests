@@ -1,5 +1,5 @@
 // Tokens that are short or wrongly set, tested on the real main.
-import server/scenarios { checkpoint, run_command, start, write_bytes }
+import server/scenarios { checkpoint, run_command, start, start_command, write_bytes }
 import ./main
 import ./scenes { send }
 
@@ -50,5 +50,35 @@ test "a pair that's the wrong way round stops the server, and its token isn't qu
     for words in ["TOKENS", "isn't in the staff file", "name:token"] {
       expect refusal.contains(words)
     }
+  })
+}
+
+const secret = "0123456789abcdef0"
+
+table Word | written: Str {
+  member   | "a"
+  stranger | "eve"
+  token    | secret
+  blank    | ""
+}
+
+type Pairs = List<(Word, Word)> where it.size <= 3
+
+test "wherever a token is put in TOKENS, the server never writes it" (pairs: Pairs, is_json: Bool) {
+  tokens = if is_json {
+    "\{{pairs.map(((a, b)) => "\"{a.written}\":\"{b.written}\"").join(",")}}"
+  } else {
+    pairs.map(((a, b)) => "{a.written}:{b.written}").join(",")
+  }
+
+  with_tokens(tokens, `{"a": {}}`, () => {
+    server = start_command("--listen 127.0.0.1:8090 --staff staff.json")
+    if server.wait_for_exit(1s) is none {
+      _ = send("a", "LOGIN {secret}\nLOGIN {secret}")
+      server.signal(:term)
+      expect server.wait_for_exit(10s) == 0
+    }
+
+    expect not (server.stdout() + server.stderr()).contains(secret)
   })
 }
