@@ -16,6 +16,7 @@
 13. A correction is saved before it's confirmed, and everyone who is later handed the return sees the latest one.
 14. Only a return's holder can correct it, and only to a number that passes its check.
 15. No token under 16 bytes signs anyone in.
+16. No token appears in the log.
 
 In all of these, a suspended return is unresolved and isn't eligible. A corrected return is a filing of its corrected number's taxpayer, and so is every amendment whose first original it is. But rule 4 goes by the number as filed.
 
@@ -47,4 +48,4 @@ In all of these, a suspended return is unresolved and isn't eligible. A correcte
 - When memory is full, new returns are refused, and so are replies that end no suspension, but examiners can go on working. It counts as full at 70% of the limit, less room for one connection from each examiner in the staff file, and less 2 MB for notes and corrections. Once that's used too, SUSPEND, CORRECT and every REPLY get `ERR down`. Far more connections than that can still use up what's left.
 - A refused sign-in, or a line that isn't a command, closes the connection. So does taking more than a minute to sign in, or to finish a line once it's begun.
 - An examiner's connection is closed at once, even if the disk is failing. Until the disk works again their return may stay held, and the closed connection still counts toward `ERR busy`.
-- Tokens and the staff file are read only at startup. The server won't start if a token's name isn't in the file.
+- Tokens and the staff file are read only at startup. The server won't start if a token's name isn't in the file, and its error doesn't say which name that is.

@@ -41,10 +41,10 @@ pub type Staff {
 pub fn Staff.load(file: Path) -> Staff {
   tokens = config.tokens_from_env("TOKENS")
   rights = settings.json_file<Map<Text, Rights>>(file)
-  for name in tokens.names() {
-    if not rights.has(name) {
-      fail config.invalid("TOKENS", "{name} isn't in the staff file")
-    }
+
+  // An unknown name may be a token, so it isn't quoted.
+  if not tokens.names().all(name => rights.has(name)) {
+    fail config.invalid("TOKENS", "a name in it isn't in the staff file. Each pair is name:token")
   }
 
   Staff { tokens, rights, examiner_count: rights.count((_, each) => each.is_examiner()) }
