@@ -53,6 +53,9 @@ BacklogIndexes is store.Indexes<CaseId, Filing> {
   }
 }
 
+type Backlog = store.Table<CaseId, Filing, store.InMemory, BacklogIndexes>
+type Fronts = store.Table<(Clearance, CaseId), ()>
+
 data HoldIndexes { taxpayer: store.Index<TaxpayerId> }
 
 HoldIndexes is store.Indexes<SeatId, Hold> {
@@ -67,11 +70,11 @@ pub type Desk {
   receipts: store.Table<Reference, Receipt> = store.Table(),
 
   // The unresolved returns, including those that are held or suspended.
-  backlog: store.Table<CaseId, Filing, store.InMemory, BacklogIndexes> = store.Table(),
+  backlog: Backlog = store.Table(),
 
   // The oldest return of each pile, which are all that a search visits. There's a queue of them for
   // each clearance, so an examiner's search never passes over one that they aren't cleared for.
-  fronts: store.Table<(Clearance, CaseId), ()> = store.Table(),
+  fronts: Fronts = store.Table(),
 
   // How many returns `fronts` takes into account. That's all of them, unless the data is from a
   // build that had no piles.
@@ -176,6 +179,7 @@ pub Desk is saved_state.Stored {
 
       // The ids and links that those rules rest on are true to the returns as they were submitted.
       proved require if before.is_valid() { after.follows_history(before) }
+      proved require if before.is_valid() { after.keeps_last_corrections(before) }
 
       // A return is handed out in the change that frees it, and only ever in the right order.
       proved require if before.is_valid() { after.serves_its_line(before) }
@@ -201,8 +205,12 @@ fn Desk.counts_under(self, filing: Filing) -> Filers {
 
 // ## Piles
 
-// Adds, replaces or removes a return. Any edit that may change its pile has to come through here.
+// Replaces or removes a return. Any edit that may change its pile has to come through here.
 fn Desk.set_filing(edit self, case: CaseId, take filing: Filing?) {
+  claim @backlog.row(case) == old filing and @backlog.differs_only_at(old @backlog, case)
+  claim identical(self, Desk { ..old self, backlog: @backlog, fronts: @fronts })
+  claim if (old self).lists_every_pile() { @lists_every_pile() }
+
   (left, joined) = (@backlog.get(case)?.pile(), filing?.pile())
   match take filing {
     some(kept) => @backlog.put(case, kept)
@@ -211,28 +219,45 @@ fn Desk.set_filing(edit self, case: CaseId, take filing: Filing?) {
 
   if left is some(pile) {
     @fronts.remove((pile.needs, case))
-    @list_front(pile)
+    list_front(edit @fronts, @backlog, pile)
   }
 
-  if joined is some(pile) { @list_front(pile) }
+  if joined is some(pile) { list_front(edit @fronts, @backlog, pile) }
 }
 
 // The second oldest may have been the front, until an older return joined the pile.
-fn Desk.list_front(edit self, pile: Pile) {
-  oldest = @backlog.all_with_key(it => it.pile, pile).limit(2).keys()
+fn list_front(edit fronts: Fronts, filings: Backlog, pile: Pile) {
+  claim every case: CaseId {
+    if filings.row(case)?.pile() == pile { has_front_for(fronts, filings, case) }
+  }
+
+  claim every needs: Clearance, case: CaseId {
+    if filings.row(case)?.pile() != pile {
+      fronts.row((needs, case)) == old fronts.row((needs, case))
+    }
+  }
+
+  oldest = filings.all_with_key(it => it.pile, pile).limit(2).keys()
   front = oldest.first() else return
-  if @fronts.has((pile.needs, front)) { return }
-  @fronts.insert((pile.needs, front), ())
-  if oldest.get(1) is some(second) { @fronts.remove((pile.needs, second)) }
+  if fronts.has((pile.needs, front)) { return }
+  fronts.insert((pile.needs, front), ())
+  if oldest.get(1) is some(second) { fronts.remove((pile.needs, second)) }
 }
 
 pub fn Desk.has_unlisted_cases(self) -> Bool { @cases_listed < @case_count() }
 
 // Lists the fronts of some more of the returns that an earlier build received.
 pub fn Desk.list_more_cases(edit self) {
+  claim identical(self, Desk { ..old self, fronts: @fronts, cases_listed: @cases_listed })
+  claim if (old self).lists_every_pile() { @lists_every_pile() }
+
+  spec before = self
   cases = @backlog.all().after(CaseId(@cases_listed)).limit(rows_per_change).keys()
-  for case in cases {
-    if @unresolved_filing(case).pile() is some(pile) { @list_front(pile) }
+  for done, case in cases {
+    invariant if before.lists_every_pile() { @lists_every_pile() }
+    invariant every listed in cases[..done] { has_front_for(@fronts, @backlog, listed) }
+
+    if @unresolved_filing(case).pile() is some(pile) { list_front(edit @fronts, @backlog, pile) }
   }
 
   @cases_listed = if cases.last() is some(last) { Int(last) } else { @case_count() }
@@ -253,6 +278,7 @@ pub fn Desk.receive(edit self, tax_return: TaxReturn) -> (CaseId, Filing) {
   }
 
   claim identical(@holds, old @holds)
+  claim if (old self).is_valid() { @is_valid() }
 
   // A bad number is always flagged, and a good one is never flagged for that reason.
   claim if succeeds {
@@ -311,7 +337,11 @@ pub fn Desk.receive(edit self, tax_return: TaxReturn) -> (CaseId, Filing) {
     amendments_wait_for: if filing.is_flagged() { case } else { filing.waits_for },
   })
 
-  if filing.is_flagged() { @set_filing(case, filing) }
+  if filing.is_flagged() {
+    @backlog.insert(case, filing)
+    if filing.pile() is some(pile) { list_front(edit @fronts, @backlog, pile) }
+  }
+
   if @cases_listed + 1 == Int(case) { @cases_listed += 1 }
   (case, filing)
 }
@@ -330,7 +360,8 @@ fn Desk.can_park_behind(self, awaited: CaseId?) -> Bool {
 }
 
 fn Desk.unpark_amendments(edit self, original: CaseId) {
-  claim identical(self, Desk { ..old self, backlog: @backlog })
+  claim identical(self, Desk { ..old self, backlog: @backlog, fronts: @fronts })
+  claim if (old self).lists_every_pile() { @lists_every_pile() }
   claim every case: CaseId {
     if old @backlog.row(case) is some(was) and was.waits_for == original {
       @backlog.row(case) == Filing { ..was, is_parked: false }
@@ -400,10 +431,22 @@ fn Desk.is_eligible(self, filing: Filing) -> Bool {
 fn Desk.oldest_in_queue(self, needs: Clearance) -> CaseId? {
   claim if result is some(oldest) { @is_queued(oldest, needs) }
   claim every case: CaseId {
-    if @is_queued(case, needs) { result is some(oldest) and oldest <= case }
+    if @is_valid() and @is_queued(case, needs) { result is some(oldest) and oldest <= case }
   }
 
   if @has_unlisted_cases() { panic("every case is listed before the server listens") }
+  proof an_eligible_return_has_an_eligible_front(self, needs)
+  @first_eligible_front(needs)
+}
+
+fn Desk.first_eligible_front(self, needs: Clearance) -> CaseId? {
+  claim if result is some(first) { @is_queued(first, needs) }
+  claim every front: CaseId {
+    if @fronts.row((needs, front)) is not none and @is_queued(front, needs) {
+      result is some(first) and first <= front
+    }
+  }
+
   for row in @fronts.all().under(needs) {
     (_, case) = row.key()
     if @needs_if_eligible(case) == needs { return case }
@@ -413,7 +456,9 @@ fn Desk.oldest_in_queue(self, needs: Clearance) -> CaseId? {
 }
 
 pub fn Desk.has_eligible(self, needs: Clearance) -> Bool {
-  claim result == any case: CaseId { @is_queued(case, needs) }
+  claim if @is_valid() {
+    result == any case: CaseId { @is_queued(case, needs) }
+  }
 
   @oldest_in_queue(needs) is not none
 }
@@ -439,7 +484,7 @@ fn Desk.oldest_for(self, line: [Waiter]) -> (CaseId, Size)? {
   claim if result is some((case, place)) { @is_first_for(line, place, case) }
   claim every waiter in line {
     every other: CaseId {
-      if @could_take(waiter, other) { result is some((case, _)) and case <= other }
+      if @is_valid() and @could_take(waiter, other) { result is some((case, _)) and case <= other }
     }
   }
 
@@ -447,7 +492,8 @@ fn Desk.oldest_for(self, line: [Waiter]) -> (CaseId, Size)? {
   for done, needs in every_clearance {
     invariant every waiter in line {
       every other: CaseId {
-        if @could_take(waiter, other)
+        if @is_valid()
+            and @could_take(waiter, other)
             and @backlog.row(other) is some(filing)
             and every_clearance[..done].has(filing.needs) {
           oldest is some((case, _)) and case <= other
@@ -477,7 +523,7 @@ fn Desk.hand_out(edit self, line: [Waiter]) -> Size? {
   // No older return could have been handed out, and nobody is turned away while one could.
   claim every waiter in line {
     every other: CaseId {
-      if (old self).could_take(waiter, other) {
+      if (old self).is_valid() and (old self).could_take(waiter, other) {
         result is some(place) and @holds.row(line[place].seat) is some(hold) and hold.case <= other
       }
     }
@@ -491,12 +537,12 @@ fn Desk.hand_out(edit self, line: [Waiter]) -> Size? {
 // Hands out returns until nobody in line can take one. Returns the seats that were served.
 pub fn Desk.serve(edit self, line: [Waiter]) -> List<SeatId> {
   // Nobody is left waiting while there's an eligible return that they're cleared for.
-  claim @leaves_nobody_waiting(line)
+  claim if (old self).is_valid() { @leaves_nobody_waiting(line) }
 
   // The oldest return goes first, to whoever has waited longest of those who are cleared for it.
   claim @served_only_the_cleared(old self, line)
-  claim @passed_nobody_over(old self, line)
-  claim @passed_no_return_over(old self, line)
+  claim if (old self).is_valid() { @passed_nobody_over(old self, line) }
+  claim if (old self).is_valid() { @passed_no_return_over(old self, line) }
 
   // All that changes is that the seats in the result, which had no return, now hold one.
   claim @served_just(old self, result)
@@ -511,8 +557,8 @@ pub fn Desk.serve(edit self, line: [Waiter]) -> List<SeatId> {
     invariant @keeps_holds(before)
     invariant @served_just(before, served)
     invariant @served_only_the_cleared(before, line)
-    invariant @passed_no_return_over_yet(before, line)
-    invariant @passed_nobody_over(before, line)
+    invariant if before.is_valid() { @passed_no_return_over_yet(before, line) }
+    invariant if before.is_valid() { @passed_nobody_over(before, line) }
 
     place = @hand_out(line) else break
     served.push(line[place].seat)
@@ -524,9 +570,11 @@ pub fn Desk.serve(edit self, line: [Waiter]) -> List<SeatId> {
 // Returns the queues that someone in line is still waiting on. Call it after `serve`, so that none
 // of them has an eligible return.
 pub fn Desk.awaited_queues(self, line: [Waiter]) -> List<Clearance> {
-  proved require @leaves_nobody_waiting(line)
+  proved require if @is_valid() { @leaves_nobody_waiting(line) }
   claim every needs in result {
-    every case: CaseId { not @is_queued(case, needs) }
+    every case: CaseId {
+      if @is_valid() { not @is_queued(case, needs) }
+    }
   }
 
   every_clearance.filter(needs => @first_cleared(line, needs) is not none)
@@ -579,18 +627,20 @@ pub fn Desk.correct(edit self, seat: SeatId, case: CaseId, number: ValidNumber) 
     ..old self,
     taxpayers: @taxpayers,
     backlog: @backlog,
+    fronts: @fronts,
     holds: @holds,
   })
 
   // The seat now holds that taxpayer, and no other but an amendment's first original's.
-  claim if succeeds {
+  claim if succeeds and (old self).is_valid() {
     old @backlog.row(case) is some(was)
       and @holds.row(seat) is some(hold)
       and hold.case == case
       and every taxpayer: TaxpayerId {
         includes(hold.filers, taxpayer)
           == (@taxpayers.id_of(number) == taxpayer
-            or (was.amends is not none and was.filers.first == taxpayer))
+            or (was.amends is not none
+              and @settled_as(was.waits_for, was.filers.first) == taxpayer))
       }
   }
 
@@ -605,9 +655,11 @@ pub fn Desk.correct(edit self, seat: SeatId, case: CaseId, number: ValidNumber) 
     fail Rejection.taxpayer_held
   }
 
+  spec before = self
   filing.corrected = @taxpayers.enroll(number)
   @holds.put(seat, Hold { case, filers: @counts_under(filing) })
   @set_filing(case, filing)
+  proof correcting_follows_history(before, self)
 }
 
 fn Desk.is_held_by_another(self, taxpayer: TaxpayerId, seat: SeatId) -> Bool {
@@ -737,7 +789,14 @@ pub fn Desk.expire(edit self, now: Moment) -> List<CaseId> {
     }
   }
 
-  claim identical(self, Desk { ..old self, backlog: @backlog, comeback_count: @comeback_count })
+  claim identical(self, Desk {
+    ..old self,
+    backlog: @backlog,
+    fronts: @fronts,
+    comeback_count: @comeback_count,
+  })
+
+  claim if (old self).lists_every_pile() { @lists_every_pile() }
 
   // None is left behind unless the change is full.
   claim result.size == rows_per_change or every case: CaseId { not @is_overdue(case, now) }

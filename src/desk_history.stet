@@ -8,6 +8,7 @@ pub spec data Submitted {
   case: CaseId,
   number: TaxNumber,
   first_number: TaxNumber,  // that of its first original, or else its own
+  first_case: CaseId,       // likewise
   originals: List<CaseId>,  // the return that it amends, what that amends, and so on
 }
 
@@ -20,10 +21,11 @@ spec fn History.plus(self, tax_return: TaxReturn, case: CaseId) -> History {
       case,
       number,
       first_number: original.first_number,
+      first_case: original.first_case,
       originals: original.originals + [original.case],
     }
   } else {
-    Submitted { case, number, first_number: number, originals: [] }
+    Submitted { case, number, first_number: number, first_case: case, originals: [] }
   }
 
   History { returns: @returns.with_entry(tax_return.reference, added) }
@@ -32,7 +34,9 @@ spec fn History.plus(self, tax_return: TaxReturn, case: CaseId) -> History {
 // A new desk agrees with the empty history. `receive` then adds each return to both, and
 // `Desk.rules` shows that no other change can make them disagree.
 spec fn Desk.agrees_with(self, history: History) -> Bool {
-  @receipts_agree_with(history) and @backlog_agrees_with(history)
+  @receipts_agree_with(history)
+    and @backlog_agrees_with(history)
+    and @corrections_agree_with(history)
 }
 
 spec fn Desk.receipts_agree_with(self, history: History) -> Bool {
@@ -58,6 +62,7 @@ spec fn Desk.backlog_agrees_with(self, history: History) -> Bool {
         and @taxpayers.id_of(submitted.number) == filing.filers.stated
         and @taxpayers.id_of(submitted.first_number) == filing.filers.first
         and (filing.amends is none) == submitted.originals.is_empty()
+        and (filing.amends is not none or submitted.first_case == case)
         and every original in submitted.originals {
           @stands_for(filing.waits_for, original, history)
         }
@@ -75,6 +80,55 @@ spec fn Desk.stands_for(self, awaited: CaseId?, case: CaseId, history: History) 
         and history.returns.get(filing.reference) is some(submitted)
         and (last == case or submitted.originals.has(case))
     }
+}
+
+spec fn Desk.corrections_agree_with(self, history: History) -> Bool {
+  (every reference: Reference {
+    if @receipts.row(reference) is some(receipt)
+        and history.returns.get(reference) is some(submitted) {
+      @passes_on(receipt.amendments_wait_for, submitted.first_case, receipt.first_filer, history)
+    }
+  })
+    and every case: CaseId {
+      if @backlog.row(case) is some(filing)
+          and filing.amends is not none
+          and history.returns.get(filing.reference) is some(submitted) {
+        @passes_on(filing.waits_for, submitted.first_case, filing.filers.first, history)
+      }
+    }
+}
+
+// An amendment that waits for `awaited` will learn whose its first original was last found to be.
+// Either `awaited` is still unresolved and is in that chain, or both are settled and say the same.
+spec fn Desk.passes_on(
+  self,
+  awaited: CaseId?,
+  first: CaseId,
+  filed: TaxpayerId,
+  history: History,
+) -> Bool {
+  @is_past(first)
+    and if awaited is some(last) and @backlog.row(last) is some(filing) {
+      history.returns.get(filing.reference)?.first_case == first and filing.filers.first == filed
+    } else {
+      @backlog.row(first) is none and @settled_as(awaited, filed) == @settled_as(first, filed)
+    }
+}
+
+spec fn Desk.settled_as(self, case: CaseId?, filed: TaxpayerId) -> TaxpayerId {
+  if case is some(id) { @first_corrections.row(id) else filed } else { filed }
+}
+
+// An original is settled with its latest correction, and nothing alters that afterwards.
+spec fn Desk.keeps_last_corrections(self, before: Desk) -> Bool {
+  every case: CaseId {
+    if before.backlog.row(case) is some(was) and @backlog.row(case) is none {
+      was.amends is not none
+        or @settled_as(case, was.filers.first) == (was.corrected else was.filers.first)
+    } else {
+      @first_corrections.row(case) == before.first_corrections.row(case)
+    }
+  }
 }
 
 pub proof fn new_desk_agrees() {
@@ -109,9 +163,25 @@ spec fn Desk.lacks_just(self, before: Desk, case: CaseId) -> Bool {
 
 proof fn resolving_follows_history(before: Desk, after: Desk, case: CaseId) {
   require after.lacks_just(before, case)
-  claim if before.backlog.row(case) is some(filing) and not before.awaits_original(filing) {
+  require after.first_corrections.differs_only_at(before.first_corrections, case)
+  claim if before.backlog.row(case) is some(filing)
+      and not before.awaits_original(filing)
+      and after.settled_as(case, filing.filers.first) == before.counts_under(filing).first {
     after.follows_history(before)
   }
+}
+
+proof fn correcting_follows_history(before: Desk, after: Desk) {
+  require after.taxpayers.keeps(before.taxpayers), identical(after.receipts, before.receipts)
+  require identical(after.first_corrections, before.first_corrections)
+  require every case: CaseId {
+    match (before.backlog.row(case), after.backlog.row(case)) {
+      (some(was), some(now)) => now == Filing { ..was, corrected: now.corrected }
+      (was, now) => was is none and now is none
+    }
+  }
+
+  claim after.follows_history(before)
 }
 
 spec fn Desk.held_return(self, seat: SeatId, history: History) -> Submitted? {
@@ -127,17 +197,17 @@ pub proof fn originals_come_first(desk: Desk, history: History, seat: SeatId) {
     and every original in held.originals { desk.backlog.row(original) is none }
 }
 
-// The seat's return has that number, or its first original does. A correction replaces only the
-// return's own.
+// The seat's return has that number, or its first original does. A correction of either replaces
+// the number that it was filed with.
 spec fn Desk.holds_number(self, seat: SeatId, history: History, number: TaxNumber) -> Bool {
-  hold = @holds.row(seat) else return false
   held = @held_return(seat, history) else return false
-  is_first_number = number.is_same_as(held.first_number)
-  match @backlog.row(hold.case)?.corrected {
-    some(corrected) =>
-      @taxpayers.id_of(number) == corrected or (is_first_number and not held.originals.is_empty())
-    none => number.is_same_as(held.number) or is_first_number
-  }
+  @is_latest(number, held.number, @backlog.row(held.case)?.corrected)
+    or (not held.originals.is_empty()
+      and @is_latest(number, held.first_number, @first_corrections.row(held.first_case)))
+}
+
+spec fn Desk.is_latest(self, number: TaxNumber, filed: TaxNumber, corrected: TaxpayerId?) -> Bool {
+  if corrected is none { number.is_same_as(filed) } else { @taxpayers.id_of(number) == corrected }
 }
 
 // Rule 1. Two held returns have no number in common, counting those of their first originals.

@@ -89,10 +89,13 @@ spec fn Desk.is_valid(self) -> Bool {
     and @holds_are_for_workable_returns()
     and @knows_only_past_cases()
     and @parks_only_those_that_wait()
+    and @only_amendments_wait()
     and @finds_each_by_its_reference()
     and @counts_every_note()
     and @has_enrolled_every_filer()
     and @corrections_pass_the_check()
+    and @passes_on_only_final_corrections()
+    and @lists_every_pile()
     and @taxpayers.is_one_to_one()
 }
 
@@ -120,6 +123,12 @@ spec fn Desk.parks_only_those_that_wait(self) -> Bool {
     if @backlog.row(case) is some(filing) and filing.is_parked {
       filing.waits_for is some(original) and @backlog.row(original) is not none
     }
+  }
+}
+
+spec fn Desk.only_amendments_wait(self) -> Bool {
+  every case: CaseId {
+    if @backlog.row(case) is some(filing) and filing.amends is none { filing.waits_for is none }
   }
 }
 
@@ -167,6 +176,43 @@ spec fn Desk.corrections_pass_the_check(self) -> Bool {
   }
 }
 
+spec fn Desk.passes_on_only_final_corrections(self) -> Bool {
+  every case: CaseId {
+    if @first_corrections.row(case) is some(taxpayer) {
+      @is_past(case) and @backlog.row(case) is none and @taxpayers.knows(taxpayer)
+    }
+  }
+}
+
+// So a search that visits only the fronts misses no eligible return, and finds the oldest.
+spec fn Desk.lists_every_pile(self) -> Bool {
+  every case: CaseId {
+    if Int(case) <= @cases_listed { has_front_for(@fronts, @backlog, case) }
+  }
+}
+
+spec fn has_front_for(fronts: Fronts, filings: Backlog, case: CaseId) -> Bool {
+  pile = filings.row(case)?.pile() else return true
+  any front: CaseId {
+    front <= case
+      and filings.row(front)?.pile() == pile
+      and fronts.row((pile.needs, front)) is not none
+  }
+}
+
+proof fn an_eligible_return_has_an_eligible_front(desk: Desk, needs: Clearance) {
+  require desk.cases_listed >= desk.receipts.size()
+  claim every case: CaseId {
+    if desk.is_valid() and desk.is_queued(case, needs) {
+      any front: CaseId {
+        front <= case
+          and desk.is_queued(front, needs)
+          and desk.fronts.row((needs, front)) is not none
+      }
+    }
+  }
+}
+
 // So a resolved original's case number is never given to a new return.
 spec fn Desk.knows_only_past_cases(self) -> Bool {
   (every case: CaseId {
@@ -178,7 +224,7 @@ spec fn Desk.knows_only_past_cases(self) -> Bool {
 }
 
 spec fn Desk.is_past(self, case: CaseId?) -> Bool {
-  if case is some(id) { Int(id) <= @receipts.size() } else { true }
+  if case is some(id) { 1 <= Int(id) <= @receipts.size() } else { true }
 }
 
 pub proof fn new_desk_is_valid() { claim Desk {}.is_valid() }
@@ -191,6 +237,8 @@ pub proof fn restarted_desk_is_valid(desk: Desk, history: History) {
     taxpayers: desk.taxpayers,
     receipts: desk.receipts,
     backlog: desk.backlog,
+    fronts: desk.fronts,
+    cases_listed: desk.cases_listed,
     first_corrections: desk.first_corrections,
     notes: desk.notes,
     half_dropped: desk.half_dropped,
