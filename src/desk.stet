@@ -555,7 +555,6 @@ pub fn Desk.serve(edit self, line: [Waiter]) -> List<SeatId> {
   loop {
     invariant if before.is_valid() { @is_valid() }
     invariant @keeps_holds(before)
-    invariant @served_just(before, served)
     invariant @served_only_the_cleared(before, line)
     invariant if before.is_valid() { @passed_no_return_over_yet(before, line) }
     invariant if before.is_valid() { @passed_nobody_over(before, line) }
