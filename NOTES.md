@@ -17,6 +17,7 @@
 14. Only a return's holder can correct it, and only to a number that passes its check.
 15. No token under 16 bytes signs anyone in.
 16. No token appears in the log.
+17. A suspension ends within a second of its time, however many returns wait behind a held blank one. The exception is very many unlike amendments, which README.md gives as a limit.
 
 In all of these, a suspended return is unresolved and isn't eligible. A corrected return is a filing of its corrected number's taxpayer, and so is every amendment whose first original it is. But rule 4 goes by the number as filed.
 
@@ -39,7 +40,8 @@ In all of these, a suspended return is unresolved and isn't eligible. A correcte
 - Returns with a blank number, or the same wrong one, count as one taxpayer's, and are worked one at a time until they're corrected.
 - A return that nobody is cleared for stays in the backlog. One that has been escalated can't be escalated again.
 - A suspended return's amendments go on waiting, but its taxpayer's other returns may be worked. It comes back to any cleared examiner, and only its latest suspension's time counts.
-- A suspension is timed by the machine's clock, which runs while the server is stopped. It ends within a second of its time, however many returns wait behind a held one with the same number, or once the disk works again. README.md gives the shapes of backlog that can still delay it. The server doesn't listen until it has ended all that fell due while it was stopped.
+- A suspension is timed by the machine's clock, which runs while the server is stopped. It ends within a second of its time, or once the disk works again. The server doesn't listen until it has ended all that fell due while it was stopped.
+- The first start on an earlier build's data writes to the data folder, and the server doesn't listen until that's saved.
 - A reply is taken for any unresolved return, and adds its note even if it's a repeat. There's no limit on how many notes a return has. They're dropped when it's resolved.
 - A reply counts as shown only to the connection that was sent it. `ERR not_held` comes before `ERR unread`, and an unread reply doesn't stop an escalation, a handback or a disconnect.
 - A reference has 1 to 64 bytes, and a number at most 64, with its spaces and hyphens. A return or a correction with a longer one, or with an unknown field, is refused as malformed.
