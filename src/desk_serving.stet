@@ -1,4 +1,4 @@
-// Rules 3 and 7 to 9, as what's true of the desk once a line has been served.
+// Rule 3, as what's true of the desk once a line has been served.
 //
 // Returns go out oldest first, so a case number also says when in the serving its turn came.
 part of desk
@@ -28,7 +28,7 @@ spec fn Desk.was_unavailable(self, before: Desk, case: CaseId) -> Bool {
     })
 }
 
-// Rule 3. A return goes only to an examiner who is in line, and cleared for it.
+// A return goes only to an examiner who is in line, and cleared for it.
 spec fn Desk.served_only_the_cleared(self, before: Desk, line: [Waiter]) -> Bool {
   every seat: SeatId {
     if @handed_to(before, seat) is some(case) {
@@ -39,7 +39,7 @@ spec fn Desk.served_only_the_cleared(self, before: Desk, line: [Waiter]) -> Bool
   }
 }
 
-// Rule 7. Whoever else was waiting for a return is behind its new holder in line.
+// Whoever else was waiting for a return is behind its new holder in line.
 spec fn Desk.passed_nobody_over(self, before: Desk, line: [Waiter]) -> Bool {
   every seat: SeatId, place: Int {
     if 0 <= place < line.size
@@ -50,8 +50,8 @@ spec fn Desk.passed_nobody_over(self, before: Desk, line: [Waiter]) -> Bool {
   }
 }
 
-// Rules 3, 8 and 9. An examiner gets a newer return, or none, only if each older one that they're
-// cleared for was unavailable. A newer return's handout is never what made it so.
+// An examiner gets a newer return, or none, only if each older one that they're cleared for was
+// unavailable. A newer return's handout is never what made it so.
 spec fn Desk.passed_no_return_over(self, before: Desk, line: [Waiter]) -> Bool {
   every waiter in line {
     every case: CaseId {
