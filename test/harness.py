@@ -45,9 +45,10 @@ def server(staff=STAFF, folder=None, **settings):
 
 
 class Client:
-    def __init__(self, name):
+    def __init__(self, name=None):
         self.stream = socket.create_connection(("127.0.0.1", PORT), timeout=60).makefile("rwb")
-        assert self.send(f"LOGIN {token_of(name)}") == "OK"
+        if name:
+            assert self.send(f"LOGIN {token_of(name)}") == "OK"
 
     def send(self, line):
         self.stream.write(f"{line}\n".encode())
