@@ -57,3 +57,20 @@ test "an amendment with a mistyped number is flagged, and is still its taxpayer'
     expect next_case("bo") is none
   })
 }
+
+test "an amendment counts under its first original's number, but not under one in between" {
+  with_server(() => {
+    sign_in(["office", "ann", "bo", "fay"])
+    submit("A", "046454287", [])
+    submit("B", "046454286", [], amends: "A")
+    submit("C", "046454288", [], amends: "B")
+    submit("D", "046454286", [:missing_schedule])
+    submit("E", "046454287", [])
+    expect next_case("ann") == 1
+    expect send("ann", "RESOLVE 1") == "OK"
+
+    expect ["ann", "bo", "fay"].map(name => next_case(name)) == [some(3), some(4), none]
+    expect send("ann", "RESOLVE 3") == "OK"
+    expect next_case("fay") == 5
+  })
+}

@@ -38,6 +38,25 @@ test "a correction keeps the hold, and is logged without either number" {
   })
 }
 
+test "a correction that's repeated is accepted, and logged again" {
+  with_server(() => {
+    sign_in(["office", "ann"])
+    since = checkpoint()
+    submit("A", wrong, [])
+    expect next_case("ann") == 1
+    for _ in 0..2 { correct("ann", 1, right) }
+    expect send("ann", "RESOLVE 1") == "OK"
+
+    expect events_in(since.log_lines()) == [
+      "1 flagged office",
+      "1 handed out ann",
+      "1 corrected ann",
+      "1 corrected ann",
+      "1 resolved ann",
+    ]
+  })
+}
+
 test "a corrected return keeps its reasons, and the senior who takes it sees both numbers" {
   with_a_held(wrong, () => {
     correct("ann", 1, each(right, " 046-454 286"))

@@ -1,6 +1,6 @@
 // These tests run the real main on a simulated network, disk and clock.
 import server/scenarios { power_loss, start, write_bytes }
-import ./scenes { reconnect, send, sign_in, token_of, with_server }
+import ./scenes { case_in, reconnect, send, sign_in, submission, submit, token_of, with_server }
 
 with scenarios
 
@@ -30,6 +30,31 @@ test "a line that isn't a command closes the connection, and the lines after it 
   })
 }
 
+test "a malformed timeout leaves the connection open, but a command in lower case closes it" {
+  with_server(() => {
+    sign_in(["office", "ann", "bo"])
+    submit("A", "046454287", [])
+    for line in ["NEXT -1", "NEXT 1.5", "NEXT x"] { expect send("ann", line) == "ERR bad" }
+    expect case_in(send("ann", "NEXT 0\r")) == 1
+
+    reply = write_bytes("ann", "resolve 1\n", 1s)
+    expect reply.bytes() == "ERR unknown\n"
+    expect reply.is_closed()
+    expect case_in(send("bo", "NEXT 1")) == 1
+  })
+}
+
+test "a reference and a number may each have 64 bytes, counting the number's hyphens" {
+  with_server(() => {
+    sign_in(["office"])
+    (reference, number) = ("é".repeat(32), "046454286" + "-".repeat(55))
+    expect send("office", submission(reference + "x", "046454286", [])) == "ERR bad"
+    expect send("office", submission("a", number + "-", [])) == "ERR bad"
+    expect send("office", submission(reference, "046454286", [])) == `OK {"case":1,"reasons":[]}`
+    expect send("office", submission("b", number, [])) == `OK {"case":2,"reasons":[]}`
+  })
+}
+
 test "a return that isn't UTF-8 is malformed, and those after it are still received" {
   with_server(() => {
     sign_in(["office"])
@@ -50,6 +75,16 @@ test "nothing runs before a valid token" {
     for first_line in ["LOGIN wrong", "LOGIN ", "LOGIN office", token_of("office"), clean_return] {
       reply = write_bytes(first_line, "{first_line}\n{clean_return}\n", 1s)
       expect reply.bytes() == "ERR denied\n"
+      expect reply.is_closed()
+    }
+  })
+}
+
+test "the first line may have 1,024 bytes" {
+  with_server(() => {
+    for (size, refusal) in [(1024, "ERR denied\n"), (1025, "ERR too_long\n")] {
+      reply = write_bytes("{size} bytes", "LOGIN ".pad_end(size, 'x') + "\n", 1s)
+      expect reply.bytes() == refusal
       expect reply.is_closed()
     }
   })

@@ -46,7 +46,8 @@ def server(staff=STAFF, folder=None, **settings):
 
 class Client:
     def __init__(self, name=None):
-        self.stream = socket.create_connection(("127.0.0.1", PORT), timeout=60).makefile("rwb")
+        self.socket = socket.create_connection(("127.0.0.1", PORT), timeout=60)
+        self.stream = self.socket.makefile("rwb")
         if name:
             assert self.send(f"LOGIN {token_of(name)}") == "OK"
 
@@ -68,6 +69,7 @@ class Client:
 
     def close(self):
         self.stream.close()
+        self.socket.close()
 
 
 def submission(reference, number, **fields):

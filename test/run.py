@@ -2,6 +2,7 @@
 """Runs the built desk, for what a simulation can't show: real sockets and large inputs."""
 import json
 import os
+import socket
 import subprocess
 import tempfile
 import threading
@@ -79,6 +80,16 @@ def a_long_line_is_served_in_order():
         assert json.loads(examiner.receive()[3:])["case"] == case
 
 
+def closing_the_sending_side_ends_a_wait():
+    longest, other = Client("ann"), Client("ann")
+    longest.start_waiting()
+    other.start_waiting()
+    longest.socket.shutdown(socket.SHUT_WR)
+    assert longest.stream.read() == b""
+    Client("office").ask(submission("A", "046454287", total=0))
+    assert other.receive() == 'OK {"case":1,"reference":"A","number":"046454287","reasons":["bad_number"]}'
+
+
 def a_token_needs_an_entry_in_the_staff_file():
     with tempfile.TemporaryDirectory(dir=".") as folder:
         run = subprocess.run(command(folder), env={**os.environ, "TOKENS": f"eve:{token_of('eve')}"},
@@ -87,7 +98,8 @@ def a_token_needs_an_entry_in_the_staff_file():
 
 
 for check in [the_longest_lines_are_answered, many_examiners_resolve_each_return_once,
-              a_long_blocked_queue_holds_nobody_up, a_long_line_is_served_in_order]:
+              a_long_blocked_queue_holds_nobody_up, a_long_line_is_served_in_order,
+              closing_the_sending_side_ends_a_wait]:
     with server():
         check()
 a_token_needs_an_entry_in_the_staff_file()
