@@ -1,5 +1,5 @@
 // The desk's stored state, and the only functions that change it. Nothing here waits.
-part desk_history, desk_privacy, desk_rules, desk_serving
+part desk/proofs/history, desk/proofs/privacy, desk/proofs/serving, desk/proofs/terms
 
 import server/saved_state
 import server/store
