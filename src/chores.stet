@@ -61,7 +61,7 @@ fn end_some_suspensions() -> Bool {
   count = lobby.change_desk((desk, tx, line) => {
     tx.allow_when_full()
     cases = desk.expire(tx.now)
-    for case in cases { desk.note(Entry { event: :expired, case, by: none }) }
+    for case in cases { desk.add_event(Entry { event: :expired, case, by: none }) }
     (cases.size, desk.serve(line.waiters))
   }) catch Rejection(_) {
     panic("a chore is never rejected")

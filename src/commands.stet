@@ -61,7 +61,7 @@ fn release(seat: SeatId, member: Member) {
   lobby.change_desk((desk, tx, line) => {
     tx.allow_when_full()
     case = desk.release(seat) else return ((), [])
-    desk.note(Entry { event: :abandoned, case, by: member })
+    desk.add_event(Entry { event: :abandoned, case, by: member })
     ((), if line.is_stopping { [] } else { desk.serve(line.waiters) })
   })
 }
@@ -92,7 +92,7 @@ pub fn Session.run(edit self, edit connection: listener.Connection, request: Req
   claim before handout.describe(_, _, _) { not old @member.rights.examines.is_empty() }
 
   // They're logged under their own name, and wait at their own seat with their own clearance.
-  claim before Desk.note(_, entry) { entry.by?.name == old @member.name }
+  claim before Desk.add_event(_, entry) { entry.by?.name == old @member.name }
   claim before lobby.log_handout(_, by) { by.name == old @member.name }
   claim before Lobby.join(waiter) {
     waiter.seat == old @seat and waiter.cleared == old @member.rights.clearance()
@@ -153,7 +153,7 @@ fn Session.submit(self, tax_return: TaxReturn) -> Text {
     if not has_room { fail memory_is_full() }
 
     event: Event = if received.1.is_flagged() { :flagged } else { :passed }
-    desk.note(Entry { event, case: received.0, by: @member })
+    desk.add_event(Entry { event, case: received.0, by: @member })
     is_wanted = desk.is_wanted(received.0, line.waiters)
     (received, if is_wanted { desk.serve(line.waiters) } else { [] })
   })
@@ -166,11 +166,11 @@ fn Session.reply(self, reference: Reference, text: NoteText) -> Text {
   (has_room, has_room_to_come_back) = (@has_room(), @has_room_for_casework())
   lobby.change_desk((desk, tx, line) => {
     comebacks_before = desk.comeback_count
-    case = desk.reply(reference, Note { kind: :reply, by: @member.name, at: tx.now, text })
+    case = desk.take_reply(reference, Note { kind: :reply, by: @member.name, at: tx.now, text })
     came_back = desk.comeback_count > comebacks_before
     if not (if came_back { has_room_to_come_back } else { has_room }) { fail memory_is_full() }
 
-    desk.note(Entry { event: :replied, case, by: @member })
+    desk.add_event(Entry { event: :replied, case, by: @member })
     ((), if desk.is_wanted(case, line.waiters) { desk.serve(line.waiters) } else { [] })
   })
 
@@ -216,8 +216,8 @@ fn Session.show_notes(
 
 fn Session.finish(self, case: CaseId, outcome: Outcome) -> Text {
   // Until the desk has accepted it, the case might be an identification number.
-  claim before Desk.note(_, entry) { Desk.finish(case: entry.case) returned _ }
-  claim before Desk.note(_, entry) { entry.by?.name == @member.name }
+  claim before Desk.add_event(_, entry) { Desk.finish(case: entry.case) returned _ }
+  claim before Desk.add_event(_, entry) { entry.by?.name == @member.name }
 
   event: Event = match outcome {
     :resolved => :resolved
@@ -227,7 +227,7 @@ fn Session.finish(self, case: CaseId, outcome: Outcome) -> Text {
 
   change_holds((desk, _) => {
     desk.finish(@seat, case, outcome, @notes_shown)
-    desk.note(Entry { event, case, by: @member })
+    desk.add_event(Entry { event, case, by: @member })
   })
 
   "OK"
@@ -235,8 +235,8 @@ fn Session.finish(self, case: CaseId, outcome: Outcome) -> Text {
 
 fn Session.suspend(self, case: CaseId, time: Duration, text: NoteText) -> Text {
   // Until the desk has accepted it, the case might be an identification number.
-  claim before Desk.note(_, entry) { Desk.suspend(case: entry.case) returned _ }
-  claim before Desk.note(_, entry) { entry.by?.name == @member.name }
+  claim before Desk.add_event(_, entry) { Desk.suspend(case: entry.case) returned _ }
+  claim before Desk.add_event(_, entry) { entry.by?.name == @member.name }
 
   has_room = @has_room_for_casework()
   change_holds((desk, now) => {
@@ -244,7 +244,7 @@ fn Session.suspend(self, case: CaseId, time: Duration, text: NoteText) -> Text {
     desk.suspend(@seat, case, now + time, why, @notes_shown)
     if not has_room { fail memory_is_full() }
 
-    desk.note(Entry { event: :suspended, case, by: @member })
+    desk.add_event(Entry { event: :suspended, case, by: @member })
   })
 
   "OK"
@@ -252,15 +252,15 @@ fn Session.suspend(self, case: CaseId, time: Duration, text: NoteText) -> Text {
 
 fn Session.correct(self, case: CaseId, number: ValidNumber) -> Text {
   // Until the desk has accepted it, the case might be an identification number.
-  claim before Desk.note(_, entry) { Desk.correct(case: entry.case) returned _ }
-  claim before Desk.note(_, entry) { entry.by?.name == @member.name }
+  claim before Desk.add_event(_, entry) { Desk.correct(case: entry.case) returned _ }
+  claim before Desk.add_event(_, entry) { entry.by?.name == @member.name }
 
   has_room = @has_room_for_casework()  // The register keeps each new number for good.
   change_holds((desk, _) => {
     desk.correct(@seat, case, number)
     if not has_room { fail memory_is_full() }
 
-    desk.note(Entry { event: :corrected, case, by: @member })
+    desk.add_event(Entry { event: :corrected, case, by: @member })
   })
 
   "OK"

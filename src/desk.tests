@@ -69,9 +69,9 @@ fn reply_or_pass_time(edit desk: Desk, edit model: Model) {
 
   at = Sim.below(model.returns.size)
   if model.reply(at, "reply") {
-    expect Int(desk.reply("return {at}", any_note(:reply))) == at + 1
+    expect Int(desk.take_reply("return {at}", any_note(:reply))) == at + 1
   } else {
-    expect desk.reply("return {at}", any_note(:reply)) fails :settled
+    expect desk.take_reply("return {at}", any_note(:reply)) fails :settled
   }
 }
 
@@ -303,7 +303,7 @@ test "resolving a return drops its notes, however many, and no other's" {
   var desk = copy desk_before
   count = each(1, rows_per_change - 1, rows_per_change, 2 * rows_per_change + 1)
   written = any_note(:reply)
-  for _ in 0..count { _ = desk.reply("a", written) }
+  for _ in 0..count { _ = desk.take_reply("a", written) }
   desk.notes.insert((CaseId(2), 0), written)
   _ = desk.serve([Waiter { seat: SeatId(1), cleared: every_clearance[1] }])
   desk.finish(SeatId(1), case, :resolved, notes_shown: count)
@@ -328,6 +328,6 @@ test "the store refuses to end or shorten a suspension before its reply or its t
   expect not would_save(suspended, early)
 
   var replied = copy suspended
-  _ = replied.reply("a", any_note(:reply))
+  _ = replied.take_reply("a", any_note(:reply))
   expect would_save(suspended, replied)
 }

@@ -147,7 +147,7 @@ fn queues_for(cleared: Clearance) -> List<u8> {
   queues
 }
 
-// Makes a change, logs what it noted, and wakes the examiners that it served. `apply` is given the
+// Makes a change, logs its events, and wakes the examiners that it served. `apply` is given the
 // line, and returns its own result and their seats.
 pub fn change_desk<T: Copy + Owned>(
   apply: pure fn(

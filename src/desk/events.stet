@@ -1,7 +1,7 @@
 // The events that changes leave for the log.
 part of desk
 
-pub fn Desk.note(edit self, entry: Entry) {
+pub fn Desk.add_event(edit self, entry: Entry) {
   claim identical(self, Desk { ..old self, events: @events })
 
   newest = @events.all().reversed().limit(1).keys().first() else 0

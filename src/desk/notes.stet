@@ -10,7 +10,7 @@ fn Desk.add_note(edit self, case: CaseId, take added: Note) {
 
 // Adds a taxpayer's reply to the notes of the return with that reference, and ends any suspension.
 // Returns its case.
-pub fn Desk.reply(edit self, reference: Reference, take reply: Note) -> CaseId {
+pub fn Desk.take_reply(edit self, reference: Reference, take reply: Note) -> CaseId {
   // Any unresolved return takes a reply, which ends its suspension and no other's.
   claim if (old self).is_valid() {
     succeeds == any case: CaseId { old @backlog.row(case)?.reference == reference }

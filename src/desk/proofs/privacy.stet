@@ -37,15 +37,15 @@ pub fn backlog_ignores_references(edit desk: Desk, case: CaseId, other: Filing) 
   after == before
 }
 
-type Reply = received(CaseId, Filing) | refused(Rejection)
+type Answer = received(CaseId, Filing) | refused(Rejection)
 
-fn Desk.reply_to(edit self, tax_return: TaxReturn) -> Reply {
+fn Desk.try_receive(edit self, tax_return: TaxReturn) -> Answer {
   (case, filing) = @receive(tax_return) catch reason { return :refused(reason) }
   :received(case, filing)
 }
 
 // Two desks differ only in their numbers. Each receives the same return, but with a number of its
-// own that stands for the same taxpayer. They reply alike, and still differ only in their numbers.
+// own that stands for the same taxpayer. They answer alike, and still differ only in their numbers.
 pub fn receiving_ignores_digits(
   edit desk: Desk,
   take tax_return: TaxReturn,
@@ -58,18 +58,18 @@ pub fn receiving_ignores_digits(
     and desk.taxpayers.id_for(tax_return.number) == other_register.id_for(other_number)
 
   var twin = Desk { ..copy desk, taxpayers: other_register }
-  reply = desk.reply_to(tax_return)
+  answer = desk.try_receive(tax_return)
 
   // allow(lost-edit): the twin is only compared.
-  other_reply = twin.reply_to(TaxReturn { ..tax_return, number: other_number })
+  other_answer = twin.try_receive(TaxReturn { ..tax_return, number: other_number })
   proof_only(
     if are_alike {
-      reply == other_reply and identical(desk, Desk { ..twin, taxpayers: desk.taxpayers })
+      answer == other_answer and identical(desk, Desk { ..twin, taxpayers: desk.taxpayers })
     }
   )
 }
 
-fn Desk.refusal_of(edit self, seat: SeatId, case: CaseId, number: ValidNumber) -> Rejection? {
+fn Desk.try_correct(edit self, seat: SeatId, case: CaseId, number: ValidNumber) -> Rejection? {
   @correct(seat, case, number) catch reason { return reason }
   none
 }
@@ -89,10 +89,10 @@ pub fn correcting_ignores_digits(
     and desk.taxpayers.id_for(number) == other_register.id_for(other_number)
 
   var twin = Desk { ..copy desk, taxpayers: other_register }
-  refusal = desk.refusal_of(seat, case, number)
+  refusal = desk.try_correct(seat, case, number)
 
   // allow(lost-edit): the twin is only compared.
-  other_refusal = twin.refusal_of(seat, case, other_number)
+  other_refusal = twin.try_correct(seat, case, other_number)
   proof_only(
     if are_alike {
       refusal == other_refusal and identical(desk, Desk { ..twin, taxpayers: desk.taxpayers })
