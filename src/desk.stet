@@ -9,7 +9,7 @@ import server/store
 import ./backlog
 import ./clearance { Clearance, every_clearance }
 import ./event_log { Entry }
-import ./filing { CaseId, Filers, Filing, Outcome, Pile, Reference }
+import ./filing { CaseId, Filers, Filing, FinalCorrections, Outcome, Pile, Reference }
 import ./note { Note }
 import ./rejection { Rejection }
 import ./tax_number { Register, TaxNumber, TaxpayerId, ValidNumber }
@@ -31,8 +31,7 @@ pub data LineCopy { number: Int, waiters: List<Waiter>, is_stopping: Bool = fals
 // What a later amendment needs to know. It's kept for every return, even a clean or a resolved one.
 data Receipt { first_filer: TaxpayerId, amendments_wait_for: CaseId? }
 
-// Its filers are those that the return counts under now.
-data Hold { case: CaseId, filers: Filers }
+data Hold { case: CaseId, counts_under: Filers }
 
 data BacklogIndexes {
   unsuspended: store.Index<Clearance>,
@@ -63,8 +62,8 @@ data HoldIndexes { taxpayer: store.Index<TaxpayerId> }
 
 HoldIndexes is store.Indexes<SeatId, Hold> {
   fn add_keys(edit self, _seat: SeatId, hold: Hold) {
-    @taxpayer.add(hold.filers.stated)
-    @taxpayer.add(hold.filers.first)
+    @taxpayer.add(hold.counts_under.own)
+    @taxpayer.add(hold.counts_under.first)
   }
 }
 
@@ -83,9 +82,8 @@ pub type Desk {
   // build that had no piles.
   cases_listed: Size = 0,
 
-  // For each resolved return that was a corrected original, or that amended one however far back,
-  // that original's last correction. An amendment finds it under the case that it waited for.
-  first_corrections: store.Table<CaseId, TaxpayerId> = store.Table(),
+  // What resolved returns pass on to their amendments. src/filers.stet explains it.
+  final_corrections: FinalCorrections = store.Table(),
 
   // Each unresolved return's notes, numbered from 0 in the order that they were added.
   notes: store.Table<(CaseId, Int), Note> = store.Table(),
@@ -107,7 +105,7 @@ pub type Desk {
   events: store.Table<Int, Entry, store.Unsaved> = store.Table(),
 }
 
-pub Desk is store.Tables
+pub Desk is store.Tables { final_corrections as "first_corrections" }
 
 pub const database = saved_state.Database<Desk>.new()
 
@@ -115,14 +113,6 @@ pub fn Desk.new() -> Desk { Desk {} }
 
 fn Desk.unresolved_filing(self, case: CaseId) -> Filing {
   @backlog.get(case) else panic("a case that's queued or held is in the backlog")
-}
-
-// This is right for an amendment once it has nothing to wait for. By then its first original is
-// resolved, and can't be corrected again.
-fn Desk.counts_under(self, filing: Filing) -> Filers {
-  filers = filing.corrected_filers()
-  awaited = filing.waits_for else return filers
-  Filers { ..filers, first: @first_corrections.get(awaited) else filers.first }
 }
 
 pub fn Desk.case_count(self) -> Size { @receipts.size() }

@@ -257,7 +257,7 @@ test "the store refuses to change a return's taxpayer or its original" {
   expect is_allowed((desk, case) => _ = desk.backlog.update(case, it => it.needs.is_senior = true))
   expect not is_allowed((desk, case) => _ = desk.backlog.update(case, it => it.waits_for = case))
   expect not is_allowed((desk, case) => {
-    _ = desk.backlog.update(case, it => it.filers.first = TaxpayerId(2))
+    _ = desk.backlog.update(case, it => it.as_filed.first = TaxpayerId(2))
   })
 
   expect not is_allowed((desk, case) => _ = desk.backlog.update(case, it => it.amends = "a"))

@@ -1,4 +1,7 @@
 // What the desk knows about one return.
+part filers
+
+import server/store
 import ./clearance { Clearance }
 import ./tax_number { TaxpayerId }
 
@@ -10,15 +13,9 @@ pub type Reference = Text where 1 <= it.size <= max_reference_size
 // The desk numbers returns from 1 as it receives them, so a lower case number is an older return.
 pub type CaseId = distinct Int
 
-// Whose filing it is. The two differ if an amendment corrects or mistypes the number that the first
-// original had, and then it counts as a filing of both.
-pub data Filers { stated: TaxpayerId, first: TaxpayerId }
-
-pub Filers is Ordered
-
 pub data Filing {
   reference: Reference,
-  filers: Filers,  // as it was filed
+  as_filed: Filers,
   needs: Clearance,
   amends: Reference?,
 
@@ -37,15 +34,11 @@ pub data Filing {
   corrected: TaxpayerId? = none,
 }
 
-// Its filers after its own correction. Only the desk knows of any to its first original.
-pub fn Filing.corrected_filers(self) -> Filers {
-  corrected = @corrected else return @filers
-  Filers { stated: corrected, first: if @amends is none { corrected } else { @filers.first } }
-}
+pub Filing is store.Row { as_filed as "filers" }
 
 // Returns that are alike in all that decides who may take them, and when. So either all of a pile
 // are eligible or none is, and a search needs to look only at the oldest.
-pub data Pile { needs: Clearance, filers: Filers, waits_for: CaseId }
+pub data Pile { needs: Clearance, as_corrected: Filers, waits_for: CaseId }
 
 pub Pile is Ordered
 
@@ -55,7 +48,7 @@ const no_case = CaseId(0)
 // A return that's suspended or parked isn't in a pile.
 pub fn Filing.pile(self) -> Pile? {
   if @suspended_until is not none or @is_parked { return none }
-  Pile { needs: @needs, filers: @corrected_filers(), waits_for: @waits_for else no_case }
+  Pile { needs: @needs, as_corrected: @as_corrected(), waits_for: @waits_for else no_case }
 }
 
 pub fn Filing.is_flagged(self) -> Bool { not @needs.reasons.is_empty() }

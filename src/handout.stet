@@ -10,7 +10,7 @@ pub fn describe(case: CaseId, filing: Filing, taxpayers: Register) -> Text {
   var fields = json.object()
     .put("case", Int(case))
     .put("reference", filing.reference)
-    .put("number", taxpayers.number_of(filing.filers.stated).disclose())
+    .put("number", taxpayers.number_of(filing.as_filed.own).disclose())
   if filing.corrected is some(taxpayer) {
     fields = fields.put("corrected", taxpayers.number_of(taxpayer).disclose())
   }

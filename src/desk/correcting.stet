@@ -7,7 +7,7 @@ pub fn Desk.correct(edit self, seat: SeatId, case: CaseId, number: ValidNumber) 
   // holds that taxpayer. Nobody else can.
   spec is_flagged = old @backlog.row(case)?.needs.reasons.bad_number == true
   spec is_taken = old @taxpayers.id_of(number) is some(known) and any other: SeatId {
-    other != seat and old @holds.row(other) is some(hold) and includes(hold.filers, known)
+    other != seat and old @holds.row(other) is some(hold) and includes(hold.counts_under, known)
   }
 
   claim if (old self).is_valid() {
@@ -38,10 +38,10 @@ pub fn Desk.correct(edit self, seat: SeatId, case: CaseId, number: ValidNumber) 
       and @holds.row(seat) is some(hold)
       and hold.case == case
       and every taxpayer: TaxpayerId {
-        includes(hold.filers, taxpayer)
+        includes(hold.counts_under, taxpayer)
           == (@taxpayers.id_of(number) == taxpayer
             or (was.amends is not none
-              and @settled_as(was.waits_for, was.filers.first) == taxpayer))
+              and @settled_as(was.waits_for, was.as_filed.first) == taxpayer))
       }
   }
 
@@ -58,14 +58,14 @@ pub fn Desk.correct(edit self, seat: SeatId, case: CaseId, number: ValidNumber) 
 
   spec before = self
   filing.corrected = @taxpayers.enroll(number)
-  @holds.put(seat, Hold { case, filers: @counts_under(filing) })
+  @holds.put(seat, Hold { case, counts_under: filing.counts_under(@final_corrections) })
   @set_filing(case, filing)
   proof correcting_follows_history(before, self)
 }
 
 fn Desk.is_held_by_another(self, taxpayer: TaxpayerId, seat: SeatId) -> Bool {
   claim result == any other: SeatId {
-    other != seat and @holds.row(other) is some(hold) and includes(hold.filers, taxpayer)
+    other != seat and @holds.row(other) is some(hold) and includes(hold.counts_under, taxpayer)
   }
 
   @holds.all_with_key(it => it.taxpayer, taxpayer).keys().any(holder => holder != seat)

@@ -3,7 +3,7 @@ part of desk
 
 fn Desk.is_held(self, taxpayer: TaxpayerId) -> Bool {
   claim result == any seat: SeatId {
-    @holds.row(seat) is some(hold) and includes(hold.filers, taxpayer)
+    @holds.row(seat) is some(hold) and includes(hold.counts_under, taxpayer)
   }
 
   @holds.count_by(it => it.taxpayer, taxpayer) > 0
@@ -76,8 +76,10 @@ pub fn Desk.finish(edit self, seat: SeatId, case: CaseId, outcome: Outcome, note
     :resolved => {
       if filing.note_count > notes_shown { fail Rejection.unread }
       spec before = self
-      first = @counts_under(filing).first
-      if first != filing.filers.first { @first_corrections.put(case, first) }
+      if filing.correction_to_pass_on(@final_corrections) is some(taxpayer) {
+        @final_corrections.put(case, taxpayer)
+      }
+
       @set_filing(case, none)
       @unpark_amendments(case)
       @drop_notes(case)

@@ -37,12 +37,12 @@ pub fn Desk.receive(edit self, tax_return: TaxReturn) -> (CaseId, Filing) {
 
   // It's a filing of its own number's taxpayer, and of its first original's.
   claim if succeeds {
-    filers = result.1.filers
-    @taxpayers.id_of(tax_return.number) == filers.stated
+    filers = result.1.as_filed
+    @taxpayers.id_of(tax_return.number) == filers.own
       and @receipts.row(tax_return.reference)?.first_filer == filers.first
       and match tax_return.amends {
         some(amended) => old @receipts.row(amended)?.first_filer == filers.first
-        none => filers.first == filers.stated
+        none => filers.first == filers.own
       }
   }
 
@@ -58,10 +58,10 @@ pub fn Desk.receive(edit self, tax_return: TaxReturn) -> (CaseId, Filing) {
   original = @original_of(tax_return)
 
   case = CaseId(@case_count() + 1)
-  stated = @taxpayers.enroll(tax_return.number)
+  taxpayer = @taxpayers.enroll(tax_return.number)
   filing = Filing {
     reference,
-    filers: Filers { stated, first: original?.first_filer else stated },
+    as_filed: Filers.filed_by(taxpayer, original?.first_filer),
     needs: Clearance { reasons: tax_return.validate() },
     amends: tax_return.amends,
     waits_for: original?.amendments_wait_for,
@@ -69,7 +69,7 @@ pub fn Desk.receive(edit self, tax_return: TaxReturn) -> (CaseId, Filing) {
   }
 
   @receipts.insert(reference, Receipt {
-    first_filer: filing.filers.first,
+    first_filer: filing.as_filed.first,
     amendments_wait_for: if filing.is_flagged() { case } else { filing.waits_for },
   })
 

@@ -58,7 +58,7 @@ fn links_are_fixed(before: Desk, after: Desk) -> Bool {
         or now is none
         or (was?.waits_for == now?.waits_for
           and was?.amends == now?.amends
-          and was?.filers == now?.filers)
+          and was?.as_filed == now?.as_filed)
     })
 }
 

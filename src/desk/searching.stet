@@ -7,8 +7,8 @@ fn Desk.is_eligible(self, filing: Filing) -> Bool {
 
   if filing.suspended_until is not none or filing.is_parked { return false }
   if filing.waits_for is some(original) and @backlog.has(original) { return false }
-  filers = @counts_under(filing)
-  not @is_held(filers.stated) and not @is_held(filers.first)
+  filers = filing.counts_under(@final_corrections)
+  not @is_held(filers.own) and not @is_held(filers.first)
 }
 
 fn Desk.oldest_in_queue(self, needs: Clearance) -> CaseId? {

@@ -66,7 +66,7 @@ fn Desk.hand_out(edit self, line: [Waiter]) -> Size? {
       and @holds.row(line[place].seat) is some(hold)
       and (old self).is_first_for(line, place, hold.case)
       and @backlog.row(hold.case) is some(filing)
-      and @counts_under(filing) == hold.filers
+      and filing.counts_under(@final_corrections) == hold.counts_under
   }
 
   // No older return could have been handed out, and nobody is turned away while one could.
@@ -79,7 +79,9 @@ fn Desk.hand_out(edit self, line: [Waiter]) -> Size? {
   }
 
   (case, place) = try @oldest_for(line)
-  @holds.insert(line[place].seat, Hold { case, filers: @counts_under(@unresolved_filing(case)) })
+  counts_under = @unresolved_filing(case).counts_under(@final_corrections)
+  @holds.insert(line[place].seat, Hold { case, counts_under })
+
   place
 }
 

@@ -59,8 +59,8 @@ spec fn Desk.backlog_agrees_with(self, history: History) -> Bool {
     if @backlog.row(case) is some(filing) {
       history.returns.get(filing.reference) is some(submitted)
         and submitted.case == case
-        and @taxpayers.id_of(submitted.number) == filing.filers.stated
-        and @taxpayers.id_of(submitted.first_number) == filing.filers.first
+        and @taxpayers.id_of(submitted.number) == filing.as_filed.own
+        and @taxpayers.id_of(submitted.first_number) == filing.as_filed.first
         and (filing.amends is none) == submitted.originals.is_empty()
         and (filing.amends is not none or submitted.first_case == case)
         and every original in submitted.originals {
@@ -93,7 +93,7 @@ spec fn Desk.corrections_agree_with(self, history: History) -> Bool {
       if @backlog.row(case) is some(filing)
           and filing.amends is not none
           and history.returns.get(filing.reference) is some(submitted) {
-        @passes_on(filing.waits_for, submitted.first_case, filing.filers.first, history)
+        @passes_on(filing.waits_for, submitted.first_case, filing.as_filed.first, history)
       }
     }
 }
@@ -109,14 +109,14 @@ spec fn Desk.passes_on(
 ) -> Bool {
   @is_past(first)
     and if awaited is some(last) and @backlog.row(last) is some(filing) {
-      history.returns.get(filing.reference)?.first_case == first and filing.filers.first == filed
+      history.returns.get(filing.reference)?.first_case == first and filing.as_filed.first == filed
     } else {
       @backlog.row(first) is none and @settled_as(awaited, filed) == @settled_as(first, filed)
     }
 }
 
 spec fn Desk.settled_as(self, case: CaseId?, filed: TaxpayerId) -> TaxpayerId {
-  if case is some(id) { @first_corrections.row(id) else filed } else { filed }
+  if case is some(id) { @final_corrections.row(id) else filed } else { filed }
 }
 
 // An original is settled with its latest correction, and nothing alters that afterwards.
@@ -124,9 +124,9 @@ spec fn Desk.keeps_last_corrections(self, before: Desk) -> Bool {
   every case: CaseId {
     if before.backlog.row(case) is some(was) and @backlog.row(case) is none {
       was.amends is not none
-        or @settled_as(case, was.filers.first) == (was.corrected else was.filers.first)
+        or @settled_as(case, was.as_filed.first) == (was.corrected else was.as_filed.first)
     } else {
-      @first_corrections.row(case) == before.first_corrections.row(case)
+      @final_corrections.row(case) == before.final_corrections.row(case)
     }
   }
 }
@@ -163,17 +163,18 @@ spec fn Desk.lacks_just(self, before: Desk, case: CaseId) -> Bool {
 
 proof fn resolving_follows_history(before: Desk, after: Desk, case: CaseId) {
   require after.lacks_just(before, case)
-  require after.first_corrections.differs_only_at(before.first_corrections, case)
+  require after.final_corrections.differs_only_at(before.final_corrections, case)
   claim if before.backlog.row(case) is some(filing)
       and not before.awaits_original(filing)
-      and after.settled_as(case, filing.filers.first) == before.counts_under(filing).first {
+      and after.settled_as(case, filing.as_filed.first)
+        == filing.counts_under(before.final_corrections).first {
     after.follows_history(before)
   }
 }
 
 proof fn correcting_follows_history(before: Desk, after: Desk) {
   require after.taxpayers.keeps(before.taxpayers), identical(after.receipts, before.receipts)
-  require identical(after.first_corrections, before.first_corrections)
+  require identical(after.final_corrections, before.final_corrections)
   require every case: CaseId {
     match (before.backlog.row(case), after.backlog.row(case)) {
       (some(was), some(now)) => now == Filing { ..was, corrected: now.corrected }
@@ -203,7 +204,7 @@ spec fn Desk.holds_number(self, seat: SeatId, history: History, number: TaxNumbe
   held = @held_return(seat, history) else return false
   @is_latest(number, held.number, @backlog.row(held.case)?.corrected)
     or (not held.originals.is_empty()
-      and @is_latest(number, held.first_number, @first_corrections.row(held.first_case)))
+      and @is_latest(number, held.first_number, @final_corrections.row(held.first_case)))
 }
 
 spec fn Desk.is_latest(self, number: TaxNumber, filed: TaxNumber, corrected: TaxpayerId?) -> Bool {

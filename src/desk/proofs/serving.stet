@@ -23,7 +23,7 @@ spec fn Desk.was_unavailable(self, before: Desk, case: CaseId) -> Bool {
   @backlog.row(case) is some(filing)
     and (filing.suspended_until is not none or @awaits_original(filing) or any seat: SeatId {
       @holds.row(seat) is some(hold)
-        and share_a_taxpayer(hold.filers, @counts_under(filing))
+        and share_a_taxpayer(hold.counts_under, filing.counts_under(@final_corrections))
         and (@handed_to(before, seat) is not some(handed) or handed <= case)
     })
 }

@@ -2,11 +2,11 @@
 part of desk
 
 spec fn includes(filers: Filers, taxpayer: TaxpayerId) -> Bool {
-  filers.stated == taxpayer or filers.first == taxpayer
+  filers.own == taxpayer or filers.first == taxpayer
 }
 
 spec fn share_a_taxpayer(a: Filers, b: Filers) -> Bool {
-  includes(a, b.stated) or includes(a, b.first)
+  includes(a, b.own) or includes(a, b.first)
 }
 
 spec fn has_a_reason(needs: Clearance) -> Bool {
@@ -26,7 +26,9 @@ spec fn Desk.awaits_original(self, filing: Filing) -> Bool {
 
 spec fn Desk.is_free(self, filing: Filing) -> Bool {
   filing.suspended_until is none and not @awaits_original(filing) and every seat: SeatId {
-    if @holds.row(seat) is some(hold) { not share_a_taxpayer(hold.filers, @counts_under(filing)) }
+    if @holds.row(seat) is some(hold) {
+      not share_a_taxpayer(hold.counts_under, filing.counts_under(@final_corrections))
+    }
   }
 }
 
@@ -102,7 +104,7 @@ spec fn Desk.is_valid(self) -> Bool {
 spec fn Desk.no_taxpayer_is_held_twice(self) -> Bool {
   every seat: SeatId, other: SeatId {
     if seat != other and @holds.row(seat) is some(a) and @holds.row(other) is some(b) {
-      not share_a_taxpayer(a.filers, b.filers)
+      not share_a_taxpayer(a.counts_under, b.counts_under)
     }
   }
 }
@@ -111,7 +113,7 @@ spec fn Desk.holds_are_for_workable_returns(self) -> Bool {
   every seat: SeatId {
     if @holds.row(seat) is some(hold) {
       @backlog.row(hold.case) is some(filing)
-        and @counts_under(filing) == hold.filers
+        and filing.counts_under(@final_corrections) == hold.counts_under
         and not @awaits_original(filing)
         and filing.suspended_until is none
     }
@@ -158,8 +160,8 @@ spec fn Desk.counts_every_note(self) -> Bool {
 spec fn Desk.has_enrolled_every_filer(self) -> Bool {
   (every case: CaseId {
     if @backlog.row(case) is some(filing) {
-      @taxpayers.knows(filing.filers.stated)
-        and @taxpayers.knows(filing.filers.first)
+      @taxpayers.knows(filing.as_filed.own)
+        and @taxpayers.knows(filing.as_filed.first)
         and if filing.corrected is some(taxpayer) { @taxpayers.knows(taxpayer) }
     }
   })
@@ -178,7 +180,7 @@ spec fn Desk.corrections_pass_the_check(self) -> Bool {
 
 spec fn Desk.passes_on_only_final_corrections(self) -> Bool {
   every case: CaseId {
-    if @first_corrections.row(case) is some(taxpayer) {
+    if @final_corrections.row(case) is some(taxpayer) {
       @is_past(case) and @backlog.row(case) is none and @taxpayers.knows(taxpayer)
     }
   }
@@ -239,7 +241,7 @@ pub proof fn restarted_desk_is_valid(desk: Desk, history: History) {
     backlog: desk.backlog,
     fronts: desk.fronts,
     cases_listed: desk.cases_listed,
-    first_corrections: desk.first_corrections,
+    final_corrections: desk.final_corrections,
     notes: desk.notes,
     half_dropped: desk.half_dropped,
     comeback_count: desk.comeback_count,
