@@ -28,8 +28,16 @@ pub data Waiter { seat: SeatId, cleared: Clearance }
 // If the server was stopping, every wait in it was about to end.
 pub data LineCopy { number: Int, waiters: List<Waiter>, is_stopping: Bool = false }
 
-// What a later amendment needs to know. It's kept for every return, even a clean or a resolved one.
-data Receipt { first_filer: TaxpayerId, amendments_wait_for: CaseId? }
+// What a later amendment or reply needs to know. It's kept for every return, even a clean or a
+// resolved one.
+data Receipt {
+  first_filer: TaxpayerId,
+
+  // The return's own case if it was flagged, or else that of the nearest in its chain that was.
+  nearest_flagged: CaseId?,
+}
+
+Receipt is store.Row { nearest_flagged as "amendments_wait_for" }
 
 data Hold { case: CaseId, counts_under: Filers }
 

@@ -25,13 +25,18 @@ pub fn Desk.take_reply(edit self, reference: Reference, take reply: Note) -> Cas
   claim identical(@holds, old @holds)
   claim if (old self).is_valid() { @is_valid() and @follows_history(old self) }
 
-  receipt = @receipts.get(reference) else fail Rejection.no_return
-
-  // A flagged return's receipt has its own case, but a clean amendment's has its original's.
-  case = receipt.amendments_wait_for else fail Rejection.settled
-  if @backlog.get(case)?.reference != reference { fail Rejection.settled }
+  case = @unresolved_case(reference)
   @add_note(case, reply)
   @end_suspension(case)
+  case
+}
+
+fn Desk.unresolved_case(self, reference: Reference) -> CaseId {
+  receipt = @receipts.get(reference) else fail Rejection.no_return
+  case = receipt.nearest_flagged else fail Rejection.settled
+
+  // If the return was clean, that's another return's case.
+  if @backlog.get(case)?.reference != reference { fail Rejection.settled }
   case
 }
 

@@ -28,11 +28,11 @@ pub fn Desk.receive(edit self, tax_return: TaxReturn) -> (CaseId, Filing) {
   // A flagged return joins the backlog, and a later amendment of it will wait for it.
   claim if succeeds and has_a_reason(result.1.needs) {
     @backlog.row(result.0) == result.1
-      and @receipts.row(tax_return.reference)?.amendments_wait_for == result.0
+      and @receipts.row(tax_return.reference)?.nearest_flagged == result.0
   }
 
   claim if succeeds and tax_return.amends is some(amended) {
-    result.1.waits_for == old @receipts.row(amended)?.amendments_wait_for
+    result.1.waits_for == old @receipts.row(amended)?.nearest_flagged
   }
 
   // It's a filing of its own number's taxpayer, and of its first original's.
@@ -64,13 +64,13 @@ pub fn Desk.receive(edit self, tax_return: TaxReturn) -> (CaseId, Filing) {
     as_filed: Filers.filed_by(taxpayer, original?.first_filer),
     needs: Clearance { reasons: tax_return.validate() },
     amends: tax_return.amends,
-    waits_for: original?.amendments_wait_for,
-    is_parked: @can_park_behind(original?.amendments_wait_for),
+    waits_for: original?.nearest_flagged,
+    is_parked: @can_park_behind(original?.nearest_flagged),
   }
 
   @receipts.insert(reference, Receipt {
     first_filer: filing.as_filed.first,
-    amendments_wait_for: if filing.is_flagged() { case } else { filing.waits_for },
+    nearest_flagged: if filing.is_flagged() { case } else { filing.waits_for },
   })
 
   if filing.is_flagged() {

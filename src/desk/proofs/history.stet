@@ -44,9 +44,9 @@ spec fn Desk.receipts_agree_with(self, history: History) -> Bool {
     match (@receipts.row(reference), history.returns.get(reference)) {
       (some(receipt), some(submitted)) => {
         @taxpayers.id_of(submitted.first_number) == receipt.first_filer
-          and @stands_for(receipt.amendments_wait_for, submitted.case, history)
+          and @stands_for(receipt.nearest_flagged, submitted.case, history)
           and every original in submitted.originals {
-            @stands_for(receipt.amendments_wait_for, original, history)
+            @stands_for(receipt.nearest_flagged, original, history)
           }
       }
       (receipt, submitted) => receipt is none and submitted is none
@@ -86,7 +86,7 @@ spec fn Desk.corrections_agree_with(self, history: History) -> Bool {
   (every reference: Reference {
     if @receipts.row(reference) is some(receipt)
         and history.returns.get(reference) is some(submitted) {
-      @passes_on(receipt.amendments_wait_for, submitted.first_case, receipt.first_filer, history)
+      @passes_on(receipt.nearest_flagged, submitted.first_case, receipt.first_filer, history)
     }
   })
     and every case: CaseId {

@@ -137,7 +137,7 @@ spec fn Desk.only_amendments_wait(self) -> Bool {
 spec fn Desk.finds_each_by_its_reference(self) -> Bool {
   every case: CaseId {
     if @backlog.row(case) is some(filing) {
-      @receipts.row(filing.reference)?.amendments_wait_for == case
+      @receipts.row(filing.reference)?.nearest_flagged == case
     }
   }
 }
@@ -221,7 +221,7 @@ spec fn Desk.knows_only_past_cases(self) -> Bool {
     if @backlog.row(case) is some(filing) { @is_past(case) and @is_past(filing.waits_for) }
   })
     and every reference: Reference {
-      if @receipts.row(reference) is some(receipt) { @is_past(receipt.amendments_wait_for) }
+      if @receipts.row(reference) is some(receipt) { @is_past(receipt.nearest_flagged) }
     }
 }
 
