@@ -24,7 +24,7 @@ pub data Filing {
   waits_for: CaseId?,
 
   // It's kept out of its queue until that case is resolved, which may take weeks. That's only for
-  // speed, so one that has to wait needn't be parked.
+  // speed, so one that has to wait needn't be parked. src/desk/searching.stet says which are.
   is_parked: Bool = false,
 
   note_count: Size = 0,

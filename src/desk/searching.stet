@@ -1,4 +1,12 @@
 // Finding the oldest eligible return, without visiting every one that has to wait.
+//
+// Two things keep returns out of a search, and neither would do alone:
+// - Returns that are alike form a pile, and a search visits only its front. That deals with many
+//   returns behind one held taxpayer, and costs nothing when the hold begins or ends. But the
+//   amendments of different originals aren't alike, so each would be a pile of its own.
+// - So an amendment is parked, in no pile at all, until the return that it waits for is resolved.
+//   The change that resolves it has to put back each one, so only so many are parked behind any one
+//   return, and piles deal with the rest. Holds end far too often to park anything behind them.
 part of desk
 
 // A return that's held isn't eligible, since its own taxpayer is held.
