@@ -13,6 +13,7 @@ import ./lobby { Lobby }
 import ./note { Note, NoteText }
 import ./protocol { Request }
 import ./rejection { Rejection }
+import ./seats { Seats }
 import ./staff { Member, Rights }
 import ./tax_number { ValidNumber }
 import ./tax_return { TaxReturn }
@@ -31,13 +32,12 @@ const notes_per_piece = 16
 pub unique type Session {
   seat: SeatId,
   member: Member,
-  examiner_count: Size,
   notes_shown: Size = 0,  // How many of the held return's notes this connection has been sent.
 } cleanup leave(seat, member)
 
-pub fn Session.new(member: Member, examiner_count: Size) -> Session {
-  session = Session { seat: Lobby.new_seat(), member, examiner_count }
-  if member.rights.is_examiner() { Lobby.set_connected(session.seat, true) }
+pub fn Session.new(member: Member) -> Session {
+  session = Session { seat: Seats.new_seat(), member }
+  if member.rights.is_examiner() { Seats.set_connected(session.seat, true) }
   session
 }
 
@@ -45,7 +45,7 @@ pub fn Session.new(member: Member, examiner_count: Size) -> Session {
 // return, so this keeps trying until the server stops.
 fn leave(seat: SeatId, member: Member) {
   if not member.rights.is_examiner() { return }
-  Lobby.set_connected(seat, false)
+  Seats.set_connected(seat, false)
   loop {
     release(seat, member) catch _ {
       if tasks.sleep(1s) is :woke { continue } else { return }
@@ -133,24 +133,23 @@ fn is_allowed(rights: Rights, request: Request) -> Bool {
 }
 
 // The store would take returns and notes until there was no room for the examiners to connect.
-fn Session.has_room(self) -> Bool {
-  config.has_memory_for_growth(@examiner_count * memory_per_examiner + memory_for_casework)
+fn has_room() -> Bool {
+  config.has_memory_for_growth(Seats.examiner_count() * memory_per_examiner + memory_for_casework)
 }
 
 // Examiners who take up the room that was kept for them mustn't stop each other's work.
-fn Session.has_room_for_casework(self) -> Bool {
-  absent = max(@examiner_count - Lobby.examiners_connected(), 0)
-  config.has_memory_for_growth(absent * memory_per_examiner)
+fn has_room_for_casework() -> Bool {
+  config.has_memory_for_growth(Seats.examiners_absent() * memory_per_examiner)
 }
 
 fn memory_is_full() -> error.Error { error.new(507, "memory is full, so nothing was saved") }
 
 fn Session.submit(self, tax_return: TaxReturn) -> Text {
-  has_room = @has_room()
+  fits = has_room()
   (case, filing) = lobby.change_desk((desk, _, line) => {
     // This comes first, so that a repeat is told that it's one.
     received = desk.receive(tax_return)
-    if not has_room { fail memory_is_full() }
+    if not fits { fail memory_is_full() }
 
     event: Event = if received.1.is_flagged() { :flagged } else { :passed }
     desk.add_event(Entry { event, case: received.0, by: @member })
@@ -163,12 +162,12 @@ fn Session.submit(self, tax_return: TaxReturn) -> Text {
 }
 
 fn Session.reply(self, reference: Reference, text: NoteText) -> Text {
-  (has_room, has_room_to_come_back) = (@has_room(), @has_room_for_casework())
+  (fits, fits_as_casework) = (has_room(), has_room_for_casework())
   lobby.change_desk((desk, tx, line) => {
     comebacks_before = desk.comeback_count
     case = desk.take_reply(reference, Note { kind: :reply, by: @member.name, at: tx.now, text })
     came_back = desk.comeback_count > comebacks_before
-    if not (if came_back { has_room_to_come_back } else { has_room }) { fail memory_is_full() }
+    if not (if came_back { fits_as_casework } else { fits }) { fail memory_is_full() }
 
     desk.add_event(Entry { event: :replied, case, by: @member })
     ((), if desk.is_wanted(case, line.waiters) { desk.serve(line.waiters) } else { [] })
@@ -238,11 +237,11 @@ fn Session.suspend(self, case: CaseId, time: Duration, text: NoteText) -> Text {
   claim before Desk.add_event(_, entry) { Desk.suspend(case: entry.case) returned _ }
   claim before Desk.add_event(_, entry) { entry.by?.name == @member.name }
 
-  has_room = @has_room_for_casework()
+  fits = has_room_for_casework()
   change_holds((desk, now) => {
     why = Note { kind: :suspended, by: @member.name, at: now, text }
     desk.suspend(@seat, case, now + time, why, @notes_shown)
-    if not has_room { fail memory_is_full() }
+    if not fits { fail memory_is_full() }
 
     desk.add_event(Entry { event: :suspended, case, by: @member })
   })
@@ -255,10 +254,10 @@ fn Session.correct(self, case: CaseId, number: ValidNumber) -> Text {
   claim before Desk.add_event(_, entry) { Desk.correct(case: entry.case) returned _ }
   claim before Desk.add_event(_, entry) { entry.by?.name == @member.name }
 
-  has_room = @has_room_for_casework()  // The register keeps each new number for good.
+  fits = has_room_for_casework()  // The register keeps each new number for good.
   change_holds((desk, _) => {
     desk.correct(@seat, case, number)
-    if not has_room { fail memory_is_full() }
+    if not fits { fail memory_is_full() }
 
     desk.add_event(Entry { event: :corrected, case, by: @member })
   })

@@ -17,9 +17,6 @@ import ./rejection { Rejection }
 import ./staff { Member }
 
 pub shared port Lobby = Room {
-  new_seat,
-  set_connected,
-  examiners_connected,
   join,
   leave,
   copy_line,
@@ -36,8 +33,6 @@ pub shared port Lobby = Room {
 }
 
 pub type Room {
-  seats_given: Int = 0,
-  examiners: Set<SeatId> = Set(),  // Those who are connected, whether or not they're in line.
   line: List<Waiter> = [],
   line_version: Int = 0,
   copies_made: Int = 0,
@@ -54,28 +49,12 @@ pub type Room {
 
   events_logged: Int = 0,  // The number of the last of the desk's events that's in the log.
 }
-  // No seat is given twice.
-  claim every method { @seats_given >= old @seats_given }
-
   // The desk goes by a copy's number to tell whether the line has changed.
   claim every method {
     @line_version >= old @line_version and (@line_version > old @line_version or @line == old @line)
   }
 
 pub fn Room.new() -> Room { Room {} }
-
-fn Room.new_seat(edit self) -> SeatId {
-  claim Int(result) == @seats_given and @seats_given > old @seats_given
-
-  @seats_given += 1
-  SeatId(@seats_given)
-}
-
-fn Room.set_connected(edit self, examiner: SeatId, is_connected: Bool) {
-  if is_connected { _ = @examiners.add(examiner) } else { _ = @examiners.swap_remove(examiner) }
-}
-
-fn Room.examiners_connected(self) -> Size { @examiners.size }
 
 // However a wait ends, its Place is dropped, which takes the examiner out of the line.
 unique type Place { seat: SeatId } cleanup Lobby.leave(seat)

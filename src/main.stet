@@ -11,6 +11,7 @@ import server/saved_state
 import ./chores
 import ./desk { database }
 import ./lobby { Lobby, Room }
+import ./seats { Seating, Seats }
 import ./staff { Staff }
 import ./talk
 
@@ -41,7 +42,9 @@ fn main() {
   data: Path = options.data?.path() else "data"
   with Log = logging.JsonLogger.new() {
     staff = Staff.load(options.staff.path())
-    with saved_state.Store = database.open_in(data), Lobby = Room() {
+    with saved_state.Store = database.open_in(data),
+        Lobby = Room(),
+        Seats = Seating(staff.examiner_count) {
       database.upkeep().run(() => run_listener(options.listen, staff))
     }
   }

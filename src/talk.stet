@@ -23,7 +23,7 @@ pub const options: listener.Options = listener.Options {
 
 pub fn handle_connection(edit connection: listener.Connection, staff: Staff) {
   // There's no other way in.
-  claim before Session.new(member, _) { Staff.sign_in returned member }
+  claim before Session.new(member) { Staff.sign_in returned member }
 
   connection.mark_idle()
   line = connection.read_line(max_login_size)
@@ -34,7 +34,7 @@ pub fn handle_connection(edit connection: listener.Connection, staff: Staff) {
 
   connection.send("OK\n")
   connection.idle_timeout = signed_in_timeout
-  var session = Session(member, staff.examiner_count)
+  var session = Session(member)
   answer_requests(edit connection, edit session) catch reason {
     if reason is :aborted | :stopped(_) { fail reason }
     connection.send(goodbye(reason))
