@@ -19,7 +19,7 @@ limits src/main.stet
   only src/event_log, src/main may use LogLine
 
   // Events reach the log in the order of their changes.
-  only src/lobby may use src/event_log.record
+  only src/log_order may use src/event_log.record
 
   // The desk's rules are proved for every change, with no exceptions.
   nobody may use saved_state.Tx.skip_proof

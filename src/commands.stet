@@ -10,6 +10,7 @@ import ./event_log { Entry, Event }
 import ./filing { CaseId, Filing, Outcome, Reference }
 import ./handout
 import ./lobby { Lobby }
+import ./log_order
 import ./note { Note, NoteText }
 import ./protocol { Request }
 import ./rejection { Rejection }
@@ -93,7 +94,7 @@ pub fn Session.run(edit self, edit connection: listener.Connection, request: Req
 
   // They're logged under their own name, and wait at their own seat with their own clearance.
   claim before Desk.add_event(_, entry) { entry.by?.name == old @member.name }
-  claim before lobby.log_handout(_, by) { by.name == old @member.name }
+  claim before log_order.log_handout(_, by) { by.name == old @member.name }
   claim before Lobby.join(waiter) {
     waiter.seat == old @seat and waiter.cleared == old @member.rights.clearance()
   }
@@ -184,7 +185,7 @@ fn Session.next(edit self, edit connection: listener.Connection, timeout: Durati
 
   (case, filing) = database.state().held_by(@seat) else return "NONE"
   @notes_shown = 0
-  lobby.log_handout(case, @member)
+  log_order.log_handout(case, @member)
   described = "OK {handout.describe(case, filing, database.state().taxpayers)}"
   if filing.note_count == 0 { return described }
   @show_notes(edit connection, "{described.trim_suffix("}")},", filing.note_count)

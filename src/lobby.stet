@@ -11,10 +11,9 @@ import server/saved_state { Tx }
 import server/waiters
 import ./clearance { Clearance, every_clearance }
 import ./desk { database, Desk, LineCopy, SeatId, Waiter }
-import ./event_log { Entry }
 import ./filing { CaseId }
+import ./log_order { LogPosition }
 import ./rejection { Rejection }
-import ./staff { Member }
 
 pub shared port Lobby = Room {
   join,
@@ -28,8 +27,6 @@ pub shared port Lobby = Room {
   cases_seen,
   set_cases_seen,
   see_comebacks,
-  events_logged,
-  count_logged_event,
 }
 
 pub type Room {
@@ -46,8 +43,6 @@ pub type Room {
   ready_queues: List<Bool> = List.filled(every_clearance.size, false),
   cases_seen: Size = 0,     // How many returns `ready_queues` takes into account.
   comebacks_seen: Int = 0,  // And how many ends of suspensions.
-
-  events_logged: Int = 0,  // The number of the last of the desk's events that's in the log.
 }
   // The desk goes by a copy's number to tell whether the line has changed.
   claim every method {
@@ -113,10 +108,6 @@ fn Room.see_comebacks(edit self, count: Int) -> Bool {
   replace(edit @comebacks_seen, count) != count
 }
 
-fn Room.events_logged(self) -> Int { @events_logged }
-
-fn Room.count_logged_event(edit self) { @events_logged += 1 }
-
 fn queues_for(cleared: Clearance) -> List<u8> {
   var queues = List<u8>()
   for queue, needs in every_clearance {
@@ -136,30 +127,16 @@ pub fn change_desk<T: Copy + Owned>(
   ) -> (T, List<SeatId>) fails Rejection | error.Error uses nothing,
 ) -> T {
   line = Lobby.copy_line(listener.is_stopping())
-  logged = Lobby.events_logged()
+  logged = LogPosition.last_logged()
   (outcome, served) = database.change(rules.no_caller(), (desk, tx) => {
     desk.forget_events_before(logged)
     newest = desk.newest_line(line)
     apply(edit desk, edit tx, newest)
   })
 
-  log_saved_events()
+  log_order.log_saved_events()
   for seat in served { Lobby.wake(seat) }
   outcome
-}
-
-// Whichever task first sees that some changes have been saved logs all of their events.
-fn log_saved_events() {
-  for entry in database.state().events_after(Lobby.events_logged()) {
-    event_log.record(entry)
-    Lobby.count_logged_event()
-  }
-}
-
-// A handout is logged when its examiner is told of it, and after whatever freed the return.
-pub fn log_handout(case: CaseId, member: Member) {
-  log_saved_events()
-  event_log.record(Entry { event: :handed_out, case, by: member })
 }
 
 // Call this at startup.

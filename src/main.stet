@@ -11,6 +11,7 @@ import server/saved_state
 import ./chores
 import ./desk { database }
 import ./lobby { Lobby, Room }
+import ./log_order { LogPosition, Position }
 import ./seats { Seating, Seats }
 import ./staff { Staff }
 import ./talk
@@ -44,6 +45,7 @@ fn main() {
     staff = Staff.load(options.staff.path())
     with saved_state.Store = database.open_in(data),
         Lobby = Room(),
+        LogPosition = Position(),
         Seats = Seating(staff.examiner_count) {
       database.upkeep().run(() => run_listener(options.listen, staff))
     }
