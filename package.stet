@@ -25,4 +25,4 @@ limits src/main.stet
   nobody may use saved_state.Tx.skip_proof
 
   // Those about serving hold for the line that the desk was given, so each change has to bring it.
-  only src/lobby may use saved_state.Database.change, src/desk.Desk.newest_line
+  only src/changes may use saved_state.Database.change, src/desk.Desk.newest_line

@@ -2,10 +2,10 @@
 import error
 import tasks
 import server/listener
+import ./changes
 import ./desk { database, rows_per_change }
 import ./event_log { Entry }
 import ./lobby
-import ./rejection { Rejection }
 
 // A suspension has to end within a second of its time, even if the clock is changed.
 const interval = 200ms
@@ -46,26 +46,24 @@ fn pause_after(failure: error.Error) -> Duration {
 // Returns whether there were any to list.
 fn list_some_cases() -> Bool {
   if not database.state().has_unlisted_cases() { return false }
-  lobby.change_desk((desk, tx, _) => {
+  changes.make((desk, tx, _) => {
     tx.allow_when_full()
     desk.list_more_cases()
-    (true, [])
-  }) catch Rejection(_) {
-    panic("a chore is never rejected")
-  }
+  })
+
+  true
 }
 
 // Returns whether more may be due.
 fn end_some_suspensions() -> Bool {
   if not database.state().has_overdue(Clock.now()) { return false }
-  count = lobby.change_desk((desk, tx, line) => {
+  count = changes.make((desk, tx, change) => {
     tx.allow_when_full()
-    cases = desk.expire(tx.now)
+    cases = desk.expire(change.now)
     for case in cases { desk.add_event(Entry { event: :expired, case, by: none }) }
-    (cases.size, desk.serve(line.waiters))
-  }) catch Rejection(_) {
-    panic("a chore is never rejected")
-  }
+    change.serve(edit desk)
+    cases.size
+  })
 
   lobby.notice_arrivals()
   count == rows_per_change
@@ -74,11 +72,10 @@ fn end_some_suspensions() -> Bool {
 // Returns whether there were any to drop.
 fn drop_some_notes() -> Bool {
   if not database.state().has_leftover_notes() { return false }
-  lobby.change_desk((desk, tx, _) => {
+  changes.make((desk, tx, _) => {
     tx.allow_when_full()
     desk.drop_leftover_notes()
-    (true, [])
-  }) catch Rejection(_) {
-    panic("a chore is never rejected")
-  }
+  })
+
+  true
 }

@@ -5,6 +5,7 @@ import tasks
 import server/config
 import server/listener
 import ./backlog
+import ./changes { change_holds }
 import ./desk { database, Desk, SeatId, Waiter }
 import ./event_log { Entry, Event }
 import ./filing { CaseId, Filing, Outcome, Reference }
@@ -59,29 +60,12 @@ fn leave(seat: SeatId, member: Member) {
 }
 
 fn release(seat: SeatId, member: Member) {
-  lobby.change_desk((desk, tx, line) => {
+  changes.make((desk, tx, change) => {
     tx.allow_when_full()
-    case = desk.release(seat) else return ((), [])
+    case = desk.release(seat) else return
     desk.add_event(Entry { event: :abandoned, case, by: member })
-    ((), if line.is_stopping { [] } else { desk.serve(line.waiters) })
+    if not change.line.is_stopping { change.serve(edit desk) }
   })
-}
-
-// Whatever `apply` frees is handed out in the same change, so no later request can get in between.
-// It's given the time of the change.
-fn change_holds(apply: pure fn(edit Desk, Moment) fails Rejection | error.Error uses nothing) {
-  drained = lobby.change_desk((desk, tx, line) => {
-    tx.allow_when_full()  // A desk that has no room for new returns still has to be worked.
-    apply(edit desk, tx.now)
-    served = desk.serve(line.waiters)
-    (desk.awaited_queues(line.waiters), served)
-  })
-
-  lobby.refresh(drained)
-}
-
-fn serve_line() {
-  change_holds((_, _) => {}) catch Rejection(_) { panic("serving refuses nothing") }
 }
 
 // Returns the reply, or the rest of it if it was long enough to send in pieces.
@@ -147,15 +131,15 @@ fn memory_is_full() -> error.Error { error.new(507, "memory is full, so nothing 
 
 fn Session.submit(self, tax_return: TaxReturn) -> Text {
   fits = has_room()
-  (case, filing) = lobby.change_desk((desk, _, line) => {
+  (case, filing) = changes.make((desk, _, change) => {
     // This comes first, so that a repeat is told that it's one.
     received = desk.receive(tax_return)
     if not fits { fail memory_is_full() }
 
     event: Event = if received.1.is_flagged() { :flagged } else { :passed }
     desk.add_event(Entry { event, case: received.0, by: @member })
-    is_wanted = desk.is_wanted(received.0, line.waiters)
-    (received, if is_wanted { desk.serve(line.waiters) } else { [] })
+    change.serve_if_wanted(edit desk, received.0)
+    received
   })
 
   lobby.notice_arrivals()
@@ -164,14 +148,14 @@ fn Session.submit(self, tax_return: TaxReturn) -> Text {
 
 fn Session.reply(self, reference: Reference, text: NoteText) -> Text {
   (fits, fits_as_casework) = (has_room(), has_room_for_casework())
-  lobby.change_desk((desk, tx, line) => {
+  changes.make((desk, _, change) => {
     comebacks_before = desk.comeback_count
-    case = desk.take_reply(reference, Note { kind: :reply, by: @member.name, at: tx.now, text })
+    case = desk.take_reply(reference, Note { kind: :reply, by: @member.name, at: change.now, text })
     came_back = desk.comeback_count > comebacks_before
     if not (if came_back { fits_as_casework } else { fits }) { fail memory_is_full() }
 
     desk.add_event(Entry { event: :replied, case, by: @member })
-    ((), if desk.is_wanted(case, line.waiters) { desk.serve(line.waiters) } else { [] })
+    change.serve_if_wanted(edit desk, case)
   })
 
   lobby.notice_arrivals()
@@ -181,7 +165,7 @@ fn Session.reply(self, reference: Reference, text: NoteText) -> Text {
 fn Session.next(edit self, edit connection: listener.Connection, timeout: Duration) -> Text {
   if database.state().is_holding(@seat) { fail Rejection.holding }
   waiter = Waiter { seat: @seat, cleared: @member.rights.clearance() }
-  lobby.wait_in_line(edit connection, waiter, timeout, serve_line)
+  lobby.wait_in_line(edit connection, waiter, timeout, changes.serve_line)
 
   (case, filing) = database.state().held_by(@seat) else return "NONE"
   @notes_shown = 0

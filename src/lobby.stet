@@ -6,14 +6,12 @@
 // whenever that queue is ready.
 import error
 import server/listener
-import server/rules
-import server/saved_state { Tx }
 import server/waiters
+import ./changes
 import ./clearance { Clearance, every_clearance }
 import ./desk { database, Desk, LineCopy, SeatId, Waiter }
 import ./filing { CaseId }
 import ./log_order { LogPosition }
-import ./rejection { Rejection }
 
 pub shared port Lobby = Room {
   join,
@@ -117,28 +115,6 @@ fn queues_for(cleared: Clearance) -> List<u8> {
   queues
 }
 
-// Makes a change, logs its events, and wakes the examiners that it served. `apply` is given the
-// line, and returns its own result and their seats.
-pub fn change_desk<T: Copy + Owned>(
-  apply: pure fn(
-    edit Desk,
-    edit Tx,
-    LineCopy,
-  ) -> (T, List<SeatId>) fails Rejection | error.Error uses nothing,
-) -> T {
-  line = Lobby.copy_line(listener.is_stopping())
-  logged = LogPosition.last_logged()
-  (outcome, served) = database.change(rules.no_caller(), (desk, tx) => {
-    desk.forget_events_before(logged)
-    newest = desk.newest_line(line)
-    apply(edit desk, edit tx, newest)
-  })
-
-  log_order.log_saved_events()
-  for seat in served { Lobby.wake(seat) }
-  outcome
-}
-
 // Call this at startup.
 pub fn open() {
   refresh()
@@ -189,10 +165,7 @@ pub fn wait_in_line(
   // A change that began during the wait may yet serve them. Once the desk has saved a line without
   // them, it either has or never will.
   if not is_served(waiter) and Lobby.copies_made() > copies_before {
-    change_desk((_, tx, _) => {
-      tx.allow_when_full()
-      ((), [])
-    })
+    changes.make((_, tx, _) => tx.allow_when_full())
   }
 }
 

@@ -1,0 +1,60 @@
+// Every change to the desk is made here. package.stet lets no other module make one.
+import error
+import server/listener
+import server/rules
+import server/saved_state { Tx }
+import ./desk { database, Desk, LineCopy, SeatId }
+import ./filing { CaseId }
+import ./lobby { Lobby }
+import ./log_order { LogPosition }
+
+// A change that's under way.
+pub type Change {
+  pub readonly now: Moment,
+  pub readonly line: LineCopy,
+  served: List<SeatId> = [],  // They're woken once the change is saved.
+}
+
+pub fn Change.serve(edit self, edit desk: Desk) { @served.append(desk.serve(@line.waiters)) }
+
+// Use this after a return arrives or comes back.
+pub fn Change.serve_if_wanted(edit self, edit desk: Desk, case: CaseId) {
+  if desk.is_wanted(case, @line.waiters) { @serve(edit desk) }
+}
+
+// Makes a change, logs its events, and wakes the examiners that it served.
+pub fn make<T: Copy + Owned, E: Copy + Owned>(
+  apply: pure fn(edit Desk, edit Tx, edit Change) -> T fails E | error.Error uses nothing,
+) -> T fails E | error.Error {
+  line = Lobby.copy_line(listener.is_stopping())
+  logged = LogPosition.last_logged()
+  (outcome, served) = database.change(rules.no_caller(), (desk, tx) => {
+    desk.forget_events_before(logged)
+    var change = Change { now: tx.now, line: desk.newest_line(line) }
+    applied = apply(edit desk, edit tx, edit change)
+    (applied, take change.served)
+  })
+
+  log_order.log_saved_events()
+  for seat in served { Lobby.wake(seat) }
+  outcome
+}
+
+// Whatever `apply` frees is handed out in the same change, so no later request can get in between.
+// It's given the time of the change.
+pub fn change_holds<E: Copy + Owned>(
+  apply: pure fn(edit Desk, Moment) fails E | error.Error uses nothing,
+) fails E | error.Error {
+  drained = make((desk, tx, change) => {
+    tx.allow_when_full()  // A desk that has no room for new returns still has to be worked.
+    apply(edit desk, change.now)
+    change.serve(edit desk)
+    desk.awaited_queues(change.line.waiters)
+  })
+
+  lobby.refresh(drained)
+}
+
+pub fn serve_line() {
+  change_holds((_, _) => {})
+}
