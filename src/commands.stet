@@ -19,6 +19,7 @@ import ./seats { Seats }
 import ./staff { Member, Rights }
 import ./tax_number { ValidNumber }
 import ./tax_return { TaxReturn }
+import ./waiting
 
 // About what a connection takes while it waits in NEXT.
 const memory_per_examiner = 30 << 10
@@ -165,7 +166,7 @@ fn Session.reply(self, reference: Reference, text: NoteText) -> Text {
 fn Session.next(edit self, edit connection: listener.Connection, timeout: Duration) -> Text {
   if database.state().is_holding(@seat) { fail Rejection.holding }
   waiter = Waiter { seat: @seat, cleared: @member.rights.clearance() }
-  lobby.wait_in_line(edit connection, waiter, timeout, changes.serve_line)
+  waiting.wait_in_line(edit connection, waiter, timeout)
 
   (case, filing) = database.state().held_by(@seat) else return "NONE"
   @notes_shown = 0

@@ -1,17 +1,14 @@
-// Where examiners wait their turn. None of this outlasts the process.
+// The line of waiting examiners, and which queues may have a return for them. None of this
+// outlasts the process.
 //
 // Each change to the desk is given the line as it stands, and serves it before the next change
 // runs. So who gets what is up to the desk. But a change doesn't know of anyone who joins after it
 // began, so there's also a lookout for each of the desk's queues, who asks for another change
 // whenever that queue is ready.
-import error
-import server/listener
 import server/waiters
-import ./changes
 import ./clearance { Clearance, every_clearance }
 import ./desk { database, Desk, LineCopy, SeatId, Waiter }
 import ./filing { CaseId }
-import ./log_order { LogPosition }
 
 pub shared port Lobby = Room {
   join,
@@ -79,7 +76,7 @@ fn Room.copies_made(self) -> Int { @copies_made }
 fn Room.wake(edit self, seat: SeatId) { @waits.wake(seat_key(seat), 1) }
 
 // A queue's key is one byte, and this is longer.
-fn seat_key(seat: SeatId) -> List<u8> { concat(["seat {Int(seat)}"]) }
+pub fn seat_key(seat: SeatId) -> List<u8> { concat(["seat {Int(seat)}"]) }
 
 fn Room.answer_waiter(edit self, query: waiters.Query, is_served: Bool) -> waiters.Reply {
   @waits.answer(query, key => turns(if key is [queue] { @ready_queues[queue] } else { is_served }))
@@ -106,7 +103,7 @@ fn Room.see_comebacks(edit self, count: Int) -> Bool {
   replace(edit @comebacks_seen, count) != count
 }
 
-fn queues_for(cleared: Clearance) -> List<u8> {
+pub fn queues_for(cleared: Clearance) -> List<u8> {
   var queues = List<u8>()
   for queue, needs in every_clearance {
     if cleared.covers(needs) { queues.push(u8(queue)) }
@@ -143,62 +140,4 @@ pub fn notice_arrivals() {
   }
 
   Lobby.set_cases_seen(state.case_count())
-}
-
-// Waits in line until the examiner holds a return, the time runs out or the server is stopping.
-// `serve` makes a change that serves the line. If this fails, they may still be handed a return,
-// so their session has to end.
-pub fn wait_in_line(
-  edit connection: listener.Connection,
-  waiter: Waiter,
-  timeout: Duration,
-  serve: concurrent fn() fails error.Error,
-) {
-  place = Lobby.join(waiter)
-  copies_before = Lobby.copies_made()
-
-  // If newcomers left this to the lookout, one change could have a long search to make for each.
-  if queues_for(waiter.cleared).any(queue => Lobby.is_ready(queue)) { serve() }
-  if not is_served(waiter) { wait_to_be_served(edit connection, waiter, timeout, serve) }
-  _ = take place
-
-  // A change that began during the wait may yet serve them. Once the desk has saved a line without
-  // them, it either has or never will.
-  if not is_served(waiter) and Lobby.copies_made() > copies_before {
-    changes.make((_, tx, _) => tx.allow_when_full())
-  }
-}
-
-fn is_served(waiter: Waiter) -> Bool { database.state().is_holding(waiter.seat) }
-
-// A wait can't pass a failure on, so it comes out as a value.
-type Turn = served | failed(error.Error)
-
-fn wait_to_be_served(
-  edit connection: listener.Connection,
-  waiter: Waiter,
-  timeout: Duration,
-  serve: concurrent fn() fails error.Error,
-) {
-  var keys: List<List<u8>> = [seat_key(waiter.seat)]
-  for queue in queues_for(waiter.cleared) { keys.push([queue]) }
-
-  turn = waiters.wait_in_queue<Turn>(
-    edit connection,
-    keys.map(key => key[..]),
-    timeout,
-    waiters.WaitOptions { max_keys: keys.size },
-    query => {
-      notice_arrivals()  // A return or a reply may have been saved although its connection failed.
-      Lobby.answer_waiter(query, is_served(waiter))
-    },
-    _ => {
-      if not is_served(waiter) {
-        serve() catch failure { return :failed(failure) }
-      }
-
-      if is_served(waiter) { :served } else { none }
-    },
-  )
-  if turn is some(:failed(failure)) { fail failure }
 }
