@@ -6,7 +6,7 @@ import server/config
 import server/listener
 import ./backlog
 import ./changes { change_holds }
-import ./desk { database, Desk, SeatId, Waiter }
+import ./desk { database, Desk, Replied, SeatId, Waiter }
 import ./event_log { Entry, Event }
 import ./filing { CaseId, Filing, Outcome, Reference }
 import ./handout
@@ -150,10 +150,9 @@ fn Session.submit(self, tax_return: TaxReturn) -> Text {
 fn Session.reply(self, reference: Reference, text: NoteText) -> Text {
   (fits, fits_as_casework) = (has_room(), has_room_for_casework())
   changes.make((desk, _, change) => {
-    comebacks_before = desk.comeback_count
-    case = desk.take_reply(reference, Note { kind: :reply, by: @member.name, at: change.now, text })
-    came_back = desk.comeback_count > comebacks_before
-    if not (if came_back { fits_as_casework } else { fits }) { fail memory_is_full() }
+    reply = Note { kind: :reply, by: @member.name, at: change.now, text }
+    Replied { case, was_suspended } = desk.take_reply(reference, reply)
+    if not (if was_suspended { fits_as_casework } else { fits }) { fail memory_is_full() }
 
     desk.add_event(Entry { event: :replied, case, by: @member })
     change.serve_if_wanted(edit desk, case)

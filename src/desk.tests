@@ -68,8 +68,10 @@ fn reply_or_pass_time(edit desk: Desk, edit model: Model) {
   }
 
   at = Sim.below(model.returns.size)
+  was_suspended = model.returns[at].suspended_until is not none
   if model.reply(at, "reply") {
-    expect Int(desk.take_reply("return {at}", any_note(:reply))) == at + 1
+    expect desk.take_reply("return {at}", any_note(:reply))
+      == Replied { case: CaseId(at + 1), was_suspended }
   } else {
     expect desk.take_reply("return {at}", any_note(:reply)) fails :settled
   }

@@ -8,16 +8,19 @@ fn Desk.add_note(edit self, case: CaseId, take added: Note) {
   @backlog.put(case, filing)
 }
 
+pub data Replied { case: CaseId, was_suspended: Bool }
+
 // Adds a taxpayer's reply to the notes of the return with that reference, and ends any suspension.
-// Returns its case.
-pub fn Desk.take_reply(edit self, reference: Reference, take reply: Note) -> CaseId {
+pub fn Desk.take_reply(edit self, reference: Reference, take reply: Note) -> Replied {
   // Any unresolved return takes a reply, which ends its suspension and no other's.
   claim if (old self).is_valid() {
     succeeds == any case: CaseId { old @backlog.row(case)?.reference == reference }
   }
 
   claim if succeeds {
-    @backlog.row(result)?.reference == reference and @added_note(old self, result, old reply, none)
+    @backlog.row(result.case)?.reference == reference
+      and @added_note(old self, result.case, old reply, none)
+      and result.was_suspended == (old @backlog.row(result.case)?.suspended_until is not none)
   } else {
     identical(self, old self)
   }
@@ -26,9 +29,10 @@ pub fn Desk.take_reply(edit self, reference: Reference, take reply: Note) -> Cas
   claim if (old self).is_valid() { @is_valid() and @follows_history(old self) }
 
   case = @unresolved_case(reference)
+  was_suspended = @unresolved_filing(case).suspended_until is not none
   @add_note(case, reply)
-  @end_suspension(case)
-  case
+  if was_suspended { @end_suspension(case) }
+  Replied { case, was_suspended }
 }
 
 fn Desk.unresolved_case(self, reference: Reference) -> CaseId {

@@ -64,7 +64,6 @@ pub fn Desk.expire(edit self, now: Moment) -> List<CaseId> {
 
 fn Desk.end_suspension(edit self, case: CaseId) {
   var filing = @unresolved_filing(case)
-  if filing.suspended_until is none { return }
   filing.suspended_until = none
   @set_filing(case, filing)
   @comeback_count += 1
