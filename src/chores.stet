@@ -46,19 +46,14 @@ fn pause_after(failure: error.Error) -> Duration {
 // Returns whether there were any to list.
 fn list_some_cases() -> Bool {
   if not database.state().has_unlisted_cases() { return false }
-  changes.make((desk, tx, _) => {
-    tx.allow_when_full()
-    desk.list_more_cases()
-  })
-
+  changes.make(:routine, (desk, _) => desk.list_more_cases())
   true
 }
 
 // Returns whether more may be due.
 fn end_some_suspensions() -> Bool {
   if not database.state().has_overdue(Clock.now()) { return false }
-  count = changes.make((desk, tx, change) => {
-    tx.allow_when_full()
+  count = changes.make(:routine, (desk, change) => {
     cases = desk.expire(change.now)
     for case in cases { desk.add_event(Entry { event: :expired, case, by: none }) }
     change.serve(edit desk)
@@ -72,10 +67,6 @@ fn end_some_suspensions() -> Bool {
 // Returns whether there were any to drop.
 fn drop_some_notes() -> Bool {
   if not database.state().has_leftover_notes() { return false }
-  changes.make((desk, tx, _) => {
-    tx.allow_when_full()
-    desk.drop_leftover_notes()
-  })
-
+  changes.make(:routine, (desk, _) => desk.drop_leftover_notes())
   true
 }

@@ -1,8 +1,6 @@
 // Carries out a signed-in member's requests. Each returns only once its change is safely on disk.
-import error
 import json
 import tasks
-import server/config
 import server/listener
 import ./backlog
 import ./changes { change_holds }
@@ -20,13 +18,6 @@ import ./staff { Member, Rights }
 import ./tax_number { ValidNumber }
 import ./tax_return { TaxReturn }
 import ./waiting
-
-// About what a connection takes while it waits in NEXT.
-const memory_per_examiner = 30 << 10
-
-// A desk that's too full for new returns keeps this much for corrections, suspensions and the
-// replies that end them.
-const memory_for_casework = 2 << 20
 
 // A return may have more notes than fit in a connection's memory, so they're sent in pieces.
 const notes_per_piece = 16
@@ -61,8 +52,7 @@ fn leave(seat: SeatId, member: Member) {
 }
 
 fn release(seat: SeatId, member: Member) {
-  changes.make((desk, tx, change) => {
-    tx.allow_when_full()
+  changes.make(:routine, (desk, change) => {
     case = desk.release(seat) else return
     desk.add_event(Entry { event: :abandoned, case, by: member })
     if not change.line.is_stopping { change.serve(edit desk) }
@@ -118,25 +108,9 @@ fn is_allowed(rights: Rights, request: Request) -> Bool {
   }
 }
 
-// The store would take returns and notes until there was no room for the examiners to connect.
-fn has_room() -> Bool {
-  config.has_memory_for_growth(Seats.examiner_count() * memory_per_examiner + memory_for_casework)
-}
-
-// Examiners who take up the room that was kept for them mustn't stop each other's work.
-fn has_room_for_casework() -> Bool {
-  config.has_memory_for_growth(Seats.examiners_absent() * memory_per_examiner)
-}
-
-fn memory_is_full() -> error.Error { error.new(507, "memory is full, so nothing was saved") }
-
 fn Session.submit(self, tax_return: TaxReturn) -> Text {
-  fits = has_room()
-  (case, filing) = changes.make((desk, _, change) => {
-    // This comes first, so that a repeat is told that it's one.
+  (case, filing) = changes.make(:intake, (desk, change) => {
     received = desk.receive(tax_return)
-    if not fits { fail memory_is_full() }
-
     event: Event = if received.1.is_flagged() { :flagged } else { :passed }
     desk.add_event(Entry { event, case: received.0, by: @member })
     change.serve_if_wanted(edit desk, received.0)
@@ -148,12 +122,10 @@ fn Session.submit(self, tax_return: TaxReturn) -> Text {
 }
 
 fn Session.reply(self, reference: Reference, text: NoteText) -> Text {
-  (fits, fits_as_casework) = (has_room(), has_room_for_casework())
-  changes.make((desk, _, change) => {
+  changes.make(:intake, (desk, change) => {
     reply = Note { kind: :reply, by: @member.name, at: change.now, text }
     Replied { case, was_suspended } = desk.take_reply(reference, reply)
-    if not (if was_suspended { fits_as_casework } else { fits }) { fail memory_is_full() }
-
+    if was_suspended { change.purpose = :casework }
     desk.add_event(Entry { event: :replied, case, by: @member })
     change.serve_if_wanted(edit desk, case)
   })
@@ -209,7 +181,7 @@ fn Session.finish(self, case: CaseId, outcome: Outcome) -> Text {
     :handed_back => :handed_back
   }
 
-  change_holds((desk, _) => {
+  change_holds(:routine, (desk, _) => {
     desk.finish(@seat, case, outcome, @notes_shown)
     desk.add_event(Entry { event, case, by: @member })
   })
@@ -222,12 +194,9 @@ fn Session.suspend(self, case: CaseId, time: Duration, text: NoteText) -> Text {
   claim before Desk.add_event(_, entry) { Desk.suspend(case: entry.case) returned _ }
   claim before Desk.add_event(_, entry) { entry.by?.name == @member.name }
 
-  fits = has_room_for_casework()
-  change_holds((desk, now) => {
+  change_holds(:casework, (desk, now) => {
     why = Note { kind: :suspended, by: @member.name, at: now, text }
     desk.suspend(@seat, case, now + time, why, @notes_shown)
-    if not fits { fail memory_is_full() }
-
     desk.add_event(Entry { event: :suspended, case, by: @member })
   })
 
@@ -239,11 +208,9 @@ fn Session.correct(self, case: CaseId, number: ValidNumber) -> Text {
   claim before Desk.add_event(_, entry) { Desk.correct(case: entry.case) returned _ }
   claim before Desk.add_event(_, entry) { entry.by?.name == @member.name }
 
-  fits = has_room_for_casework()  // The register keeps each new number for good.
-  change_holds((desk, _) => {
+  // The register keeps each new number for good, so a correction takes memory.
+  change_holds(:casework, (desk, _) => {
     desk.correct(@seat, case, number)
-    if not fits { fail memory_is_full() }
-
     desk.add_event(Entry { event: :corrected, case, by: @member })
   })
 

@@ -20,7 +20,7 @@ pub fn wait_in_line(edit connection: listener.Connection, waiter: Waiter, timeou
   // A change that began during the wait may yet serve them. Once the desk has saved a line without
   // them, it either has or never will.
   if not is_served(waiter) and Lobby.copies_made() > copies_before {
-    changes.make((_, tx, _) => tx.allow_when_full())
+    changes.make(:routine, (_, _) => {})
   }
 }
 
