@@ -7,7 +7,7 @@ import ./changes { change_holds }
 import ./desk { database, Desk, Replied, SeatId, Waiter }
 import ./event_log { Entry, Event }
 import ./filing { CaseId, Filing, Outcome, Reference }
-import ./handout
+import ./handout { Writer }
 import ./lobby { Lobby }
 import ./log_order
 import ./note { Note, NoteText }
@@ -65,7 +65,7 @@ pub fn Session.run(edit self, edit connection: listener.Connection, request: Req
   claim before Session.submit(_, _) { old @member.rights.submits }
   claim before Session.reply(_, _, _) { old @member.rights.submits }
   claim before backlog.describe(_) { old @member.rights.supervises }
-  claim before handout.describe(_, _, _) { not old @member.rights.examines.is_empty() }
+  claim before Writer.add_return(_, _, _, _) { not old @member.rights.examines.is_empty() }
 
   // They're logged under their own name, and wait at their own seat with their own clearance.
   claim before Desk.add_event(_, entry) { entry.by?.name == old @member.name }
@@ -76,7 +76,7 @@ pub fn Session.run(edit self, edit connection: listener.Connection, request: Req
 
   // They're shown only the notes of the return that their own seat holds.
   claim before Desk.held_note(_, seat, _) { seat == old @seat }
-  claim before handout.describe_note(_) { not old @member.rights.examines.is_empty() }
+  claim before Writer.add_note(_, _) { not old @member.rights.examines.is_empty() }
 
   // They correct a return only as an examiner, and only from their own seat.
   claim before Desk.correct(_, seat, _, _) {
@@ -90,10 +90,7 @@ pub fn Session.run(edit self, edit connection: listener.Connection, request: Req
     :finish(case, outcome) => @finish(case, outcome)
     :suspend(case, time, text) => @suspend(case, time, text)
     :reply(reference, text) => @reply(reference, text)
-    :notes(case) => {
-      count = database.state().held_filing(@seat, case).note_count
-      @show_notes(edit connection, "OK \{", count)
-    }
+    :notes(case) => @notes(edit connection, case)
     :correct(case, number) => @correct(case, number)
     :backlog => "OK {backlog.describe(backlog.tally(database.state()))}"
   }
@@ -142,32 +139,35 @@ fn Session.next(edit self, edit connection: listener.Connection, timeout: Durati
   (case, filing) = database.state().held_by(@seat) else return "NONE"
   @notes_shown = 0
   log_order.log_handout(case, @member)
-  described = "OK {handout.describe(case, filing, database.state().taxpayers)}"
-  if filing.note_count == 0 { return described }
-  @show_notes(edit connection, "{described.trim_suffix("}")},", filing.note_count)
+  var writer = Writer()
+  writer.add_return(case, filing, database.state().taxpayers)
+  if filing.note_count > 0 { @show_notes(edit connection, edit writer, filing.note_count) }
+  writer.finish()
 }
 
-// Ends the JSON object that `opening` begins with the held return's first `count` notes. Sends all
-// but the last piece of that, which it returns.
+fn Session.notes(edit self, edit connection: listener.Connection, case: CaseId) -> Text {
+  count = database.state().held_filing(@seat, case).note_count
+  var writer = Writer()
+  @show_notes(edit connection, edit writer, count)
+  writer.finish()
+}
+
+// Adds the held return's first `count` notes to the reply, and sends each piece that they fill.
 fn Session.show_notes(
   edit self,
   edit connection: listener.Connection,
-  opening: Str,
+  edit writer: Writer,
   count: Size,
-) -> Text {
-  var piece = "{opening}\"notes\":["
+) {
+  writer.open_notes()
   for number in 0..count {
-    if number > 0 { piece.push(',') }
     shown = database.state().held_note(@seat, number) else panic("a held return keeps its notes")
-    piece.add(handout.describe_note(shown))
-    if (number + 1) % notes_per_piece == 0 {
-      connection.send(piece)
-      piece.clear()
-    }
+    writer.add_note(shown)
+    if (number + 1) % notes_per_piece == 0 { connection.send(writer.take_piece()) }
   }
 
+  writer.close_notes()
   @notes_shown = count
-  "{piece}]}"
 }
 
 fn Session.finish(self, case: CaseId, outcome: Outcome) -> Text {

@@ -6,26 +6,56 @@ import ./filing { CaseId, Filing }
 import ./note { Note }
 import ./tax_number { Register }
 
-pub fn describe(case: CaseId, filing: Filing, taxpayers: Register) -> Text {
-  var fields = json.object()
-    .put("case", Int(case))
-    .put("reference", filing.reference)
-    .put("number", taxpayers.number_of(filing.as_filed.own).disclose())
-  if filing.corrected is some(taxpayer) {
-    fields = fields.put("corrected", taxpayers.number_of(taxpayer).disclose())
-  }
+// A reply of "OK" and a JSON object, which can be sent in pieces as it's written.
+pub type Writer { unsent_status: Text = "OK ", out: json.Encoder }
 
-  fields = fields.put("reasons", filing.needs.reasons.list())
-  if filing.needs.is_senior { fields = fields.put("escalated", true) }
-  if filing.amends is some(original) { fields = fields.put("amends", original) }
-  fields.finish()
+pub fn Writer.new() -> Writer {
+  var out = json.Encoder()
+  out.open_object()
+  Writer { out }
 }
 
-pub fn describe_note(shown: Note) -> Text {
-  json.object()
-    .put("kind", shown.kind.name)
-    .put("by", shown.by)
-    .put("at", time.format_ms(shown.at))
-    .put("text", shown.text.disclose())
-    .finish()
+pub fn Writer.add_return(edit self, case: CaseId, filing: Filing, taxpayers: Register) {
+  @add_field("case", Int(case))
+  @add_field("reference", filing.reference)
+  @add_field("number", taxpayers.number_of(filing.as_filed.own).disclose())
+  if filing.corrected is some(taxpayer) {
+    @add_field("corrected", taxpayers.number_of(taxpayer).disclose())
+  }
+
+  @add_field("reasons", filing.needs.reasons.list())
+  if filing.needs.is_senior { @add_field("escalated", true) }
+  if filing.amends is some(original) { @add_field("amends", original) }
+}
+
+pub fn Writer.open_notes(edit self) {
+  @out.add_name("notes")
+  @out.open_list()
+}
+
+pub fn Writer.add_note(edit self, shown: Note) {
+  @out.open_object()
+  @add_field<Text>("kind", shown.kind.name)
+  @add_field("by", shown.by)
+  @add_field("at", time.format_ms(shown.at))
+  @add_field("text", shown.text.disclose())
+  @out.close_object()
+}
+
+pub fn Writer.close_notes(edit self) { @out.close_list() }
+
+fn Writer.add_field<T: json.Json>(edit self, name: Str, value: T) {
+  @out.add_name(name)
+  @out.add_value(value, json.encode_to<T>)
+}
+
+// Returns what has been written since the last piece.
+pub fn Writer.take_piece(edit self) -> Text {
+  replace(edit @unsent_status, "") + @out.take_written()
+}
+
+// Returns the last piece.
+pub fn Writer.finish(take self) -> Text {
+  @out.close_object()
+  @take_piece()
 }
