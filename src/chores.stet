@@ -43,14 +43,16 @@ fn pause_after(failure: error.Error) -> Duration {
   retry_delay
 }
 
-// Returns whether there were any to list.
+// ## The chores
+//
+// Each makes one change if there's anything to do, and returns whether more may be left.
+
 fn list_some_cases() -> Bool {
   if not database.state().has_unlisted_cases() { return false }
   changes.make(:routine, (desk, _) => desk.list_more_cases())
-  true
+  database.state().has_unlisted_cases()
 }
 
-// Returns whether more may be due.
 fn end_some_suspensions() -> Bool {
   if not database.state().has_overdue(Clock.now()) { return false }
   count = changes.make(:routine, (desk, change) => {
@@ -61,12 +63,13 @@ fn end_some_suspensions() -> Bool {
   })
 
   lobby.notice_arrivals()
+
+  // A change's time may lag the clock, so asking `has_overdue` again could make this spin.
   count == rows_per_change
 }
 
-// Returns whether there were any to drop.
 fn drop_some_notes() -> Bool {
   if not database.state().has_leftover_notes() { return false }
   changes.make(:routine, (desk, _) => desk.drop_leftover_notes())
-  true
+  database.state().has_leftover_notes()
 }
