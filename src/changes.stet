@@ -16,10 +16,10 @@ pub type Change {
   served: List<SeatId> = [],  // They're woken once the change is saved.
 }
 
-pub fn Change.serve(edit self, edit desk: Desk) { @served.append(desk.serve(@line.waiters)) }
+pub inline fn Change.serve(edit self, edit desk: Desk) { @served.append(desk.serve(@line.waiters)) }
 
 // Use this after a return arrives or comes back.
-pub fn Change.serve_if_wanted(edit self, edit desk: Desk, case: CaseId) {
+pub inline fn Change.serve_if_wanted(edit self, edit desk: Desk, case: CaseId) {
   if desk.is_wanted(case, @line.waiters) { @serve(edit desk) }
 }
 

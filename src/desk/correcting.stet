@@ -46,6 +46,7 @@ pub fn Desk.correct(edit self, seat: SeatId, case: CaseId, number: ValidNumber) 
   }
 
   claim @keeps_holds_but(old self, seat)
+  claim every holder: SeatId { @holds.row(holder)?.case == old @holds.row(holder)?.case }
   claim @taxpayers.keeps(old @taxpayers)
   claim if (old self).is_valid() { @is_valid() and @follows_history(old self) }
 
