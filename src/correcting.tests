@@ -1,7 +1,8 @@
 // Returns whose number an examiner puts right, tested on the real main.
-import server/scenarios { checkpoint, kill, start, write_bytes }
-import ./scenes { case_in, correct, correct_line, events_in, next_case, notes_in, receive }
-import ./scenes { reconnect, reply, send, sign_in, start_waiting, submit, suspend, with_server }
+import server/scenarios { checkpoint, kill, start }
+import ./scenes { case_in, correct, correct_line, events_in, handed_to, next_case, notes_in }
+import ./scenes { receive, reconnect, reply, send, sign_in, start_waiting, submit, suspend }
+import ./scenes { with_server }
 
 with scenarios
 
@@ -121,7 +122,7 @@ test "an unread reply doesn't stop a correction, and stays unread" {
     expect send("ann", "RESOLVE 1") == "ERR unread"
     expect notes_in(send("ann", "NOTES 1")) == ["reply office late"]
     suspend("ann", 1, 1, "asked")
-    handout = write_bytes("ann", "NEXT 5\n", 6s).bytes().utf8_lossy()
+    handout = send("ann", "NEXT 5", patience: 6s)
     expect handout.starts_with(a_corrected.trim_suffix("}") + `,"notes":[`)
     expect notes_in(handout) == ["reply office late", "suspended ann asked"]
   })
@@ -150,7 +151,7 @@ test "a corrected return holds up its taxpayer's others, until it's corrected ag
     correct("ann", 1, right)
     expect receive("bo") == ""
     correct("ann", 1, another)
-    expect case_in(receive("bo")) == 2
+    expect handed_to("bo") == 2
   })
 }
 
@@ -165,7 +166,7 @@ test "a corrected return waits for its taxpayer, and not for the number that it 
     reply("A", "answered")
     start_waiting(["ann"])
     expect send("bo", "RESOLVE 2") == "OK"
-    expect case_in(receive("ann")) == 1
+    expect handed_to("ann") == 1
   })
 }
 
@@ -254,7 +255,7 @@ test "a blank amendment holds up the blank returns until it's corrected too" {
   with_its_amendment_held("", "", () => {
     start_waiting(["bo"])
     correct("ann", 2, right)
-    expect case_in(receive("bo")) == 3
+    expect handed_to("bo") == 3
   })
 }
 

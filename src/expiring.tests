@@ -1,10 +1,10 @@
 // Suspensions whose time runs out, tested on the real main.
-import server/scenarios { checkpoint, kill, move_clock, set_disk_fault, start, wait }
-import server/scenarios { write_bytes, write_bytes_until }
+import server/scenarios { checkpoint, kill, move_clock, set_disk_fault, start, wait, write_bytes }
+import server/scenarios { write_bytes_until }
 import ./desk { rows_per_change }
-import ./scenes { case_in, events_in, next_case, notes_in, receive, reconnect, reply, send }
-import ./scenes { sign_in, start_waiting, submission, submit, suspend, suspend_line, taxpayers }
-import ./scenes { with_server }
+import ./scenes { case_in, events_in, handed_to, next_case, notes_in, receive, reconnect, reply }
+import ./scenes { send, sign_in, start_waiting, submission, submit, suspend, suspend_line }
+import ./scenes { taxpayers, text_of, with_server }
 
 with scenarios
 
@@ -30,7 +30,7 @@ test "a return comes back within a second of its time, still escalated, though n
     for name in ["bo", "dee"] { expect write_bytes(name, "NEXT\n", 1ms).bytes() == "" }
 
     expect write_bytes("dee", "", sent + 2s - Clock.now()).bytes() == ""
-    handout = write_bytes("dee", "", 1s).bytes().utf8_lossy().trim_end()
+    handout = receive("dee", patience: 1s)
     expect handout.starts_with(`OK {"case":1,`) and handout.contains(`"escalated":true`)
     expect notes_in(handout) == ["suspended dee Asked"]
     expect receive("bo") == ""
@@ -62,7 +62,7 @@ test "the longest suspension lasts a year by the clock, whichever way that's mov
     expect receive("bo") == ""
     move_clock(1m)
     wait(900ms)
-    expect case_in(receive("bo")) == 1
+    expect handed_to("bo") == 1
   })
 }
 
@@ -95,7 +95,7 @@ fn send_all(connection: Str, lines: [Text]) {
   sent = "{lines.join("\n")}\n"
   replies =
     write_bytes_until(connection, sent, 1m, got => got.bytes().count(c => c == '\n') == lines.size)
-  expect replies.bytes().utf8_lossy().count("OK") == lines.size
+  expect text_of(replies).count("OK") == lines.size
 }
 
 test "that's so even if it takes several changes, and the oldest fell due last" {

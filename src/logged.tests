@@ -1,18 +1,17 @@
 // The log as a record of what happened, tested on the real main while changes are saved together.
 import json
 import sim
-import server/scenarios { checkpoint, set_disk_fault, wait, write_bytes }
+import server/scenarios { checkpoint, set_disk_fault, wait }
 import ./model { Model }
-import ./scenes { case_in, correct_line, receive, sign_in, submission, taxpayers, with_server }
+import ./scenes { case_in, correct_line, receive, send, sign_in, submission, taxpayers }
+import ./scenes { with_server }
 
 with scenarios
 
 const examiners: List<Text> = ["ann", "bo", "cy", "dee", "eli"]
 
 // Returns the reply, if it comes before the disk has done anything.
-fn send_now(connection: Str, line: Str) -> Text {
-  write_bytes(connection, "{line}\n", 1ms).bytes().utf8_lossy()
-}
+fn send_now(connection: Str, line: Str) -> Text { send(connection, line, patience: 1ms) }
 
 // The log doesn't say what a case was corrected to, so each has just one right number.
 fn right_number(case: Int) -> Text { taxpayers[case % 2] }
@@ -49,7 +48,7 @@ fn play_round(edit model: Model, edit held: Map<Text, Int>) -> List<Text> {
   wait(5s)
   expect receive("office").starts_with("OK ")
   for name in names {
-    reply = "{early[name]}{receive(name)}".trim_end()
+    reply = early[name] + receive(name)
     if held.get(name) is some(own) {
       is_correction = events[name] == "corrected"
       if is_correction and ["ERR not_flagged", "ERR taxpayer_held"].has(reply) { continue }

@@ -2,9 +2,9 @@
 // the real main many times.
 import sim
 import tasks
-import server/scenarios { close, power_loss, set_disk_fault, start, wait, write_bytes }
-import ./scenes { case_in, next_case, receive, reconnect, send, sign_in, submission, submit }
-import ./scenes { taxpayers, with_server }
+import server/scenarios { power_loss, set_disk_fault, start, wait }
+import ./scenes { case_in, handed_to, next_case, receive, reconnect, send, sign_in, submission }
+import ./scenes { submit, taxpayers, with_server }
 
 // For each case in turn, its taxpayer and the case that it amends.
 const cases: List<(Int, Int?)> = [(0, none), (0, none), (1, none), (1, 3), (0, 1)]
@@ -89,7 +89,7 @@ test "an amendment isn't handed out while its original's resolution is still bei
     expect send("bo", "NEXT") == ""
     wait(10s)
     expect receive("ann") == "OK"
-    expect case_in(receive("bo")) == 2
+    expect handed_to("bo") == 2
   })
 }
 

@@ -3,8 +3,8 @@ import json
 import sim
 import tasks
 import server/scenarios { power_loss, set_disk_fault, start, wait }
-import ./scenes { case_in, correct, correct_line, next_case, receive, reconnect, send, sign_in }
-import ./scenes { start_waiting, submit, taxpayers, with_server }
+import ./scenes { case_in, correct, correct_line, handed_to, next_case, receive, reconnect, send }
+import ./scenes { sign_in, start_waiting, submit, taxpayers, with_server }
 
 // What the workstations believe. A number is on a screen from the reply that puts it there until
 // the examiner next acts.
@@ -103,7 +103,7 @@ test "an examiner who joins the line while a correction is being saved gets only
     start_waiting(["bo"])
     wait(20s)
     expect receive("ann") == "OK"
-    expect case_in(receive("bo")) == 2
+    expect handed_to("bo") == 2
     expect next_case("fay") is none
   })
 }

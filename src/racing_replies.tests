@@ -1,7 +1,7 @@
 // Replies and expiries that race with examiners who suspend and resolve, on the real main.
 import sim
 import tasks
-import server/scenarios { wait, write_bytes }
+import server/scenarios { wait }
 import ./scenes { case_in, notes_in, reply_line, send, sign_in, submit, suspend_line, taxpayers }
 import ./scenes { with_server }
 
@@ -28,7 +28,7 @@ fn send_replies() -> List<Text> {
 fn work(examiner: Str) -> List<(Int, List<Text>)> {
   var resolved = List<(Int, List<Text>)>()
   loop {
-    handout = write_bytes(examiner, "NEXT 3\n", 4s).bytes().utf8_lossy().trim_end()
+    handout = send(examiner, "NEXT 3", patience: 4s)
     case = case_in(handout) else return resolved
     var shown = notes_in(handout)
 

@@ -35,15 +35,17 @@ pub fn with_server(scene: fn()) {
 }
 
 // Sends a line on the named connection, which stays open. Returns the reply, which is empty if
-// there wasn't one.
-pub fn send(connection: Str, line: Str) -> Text {
-  write_bytes(connection, "{line}\n", 2s).bytes().utf8_lossy().trim_end()
+// none came in time.
+pub fn send(connection: Str, line: Str, patience: Duration = 2s) -> Text {
+  text_of(write_bytes(connection, "{line}\n", patience))
 }
 
 // Returns what has arrived, or does in the next moment.
-pub fn receive(connection: Str) -> Text {
-  write_bytes(connection, "", 50ms).bytes().utf8_lossy().trim_end()
+pub fn receive(connection: Str, patience: Duration = 50ms) -> Text {
+  text_of(write_bytes(connection, "", patience))
 }
+
+pub fn text_of(arrived: scenarios.Reply) -> Text { arrived.bytes().utf8_lossy().trim_end() }
 
 // Opens a connection for each member, which has their name.
 pub fn sign_in(names: [Str]) {
@@ -117,6 +119,13 @@ pub fn next_case(examiner: Str) -> Int? { case_in(send(examiner, "NEXT 0")) }
 
 pub fn start_waiting(examiners: [Str]) {
   for examiner in examiners { expect send(examiner, "NEXT") == "" }
+}
+
+// Returns the case that a waiting examiner has been handed, or none if they're still waiting.
+pub fn handed_to(examiner: Str) -> Int? {
+  reply = receive(examiner)
+  expect reply != "NONE"
+  if reply == "" { none } else { case_in(reply) }
 }
 
 // Returns the log's lines that are about a case, each as "case event by".

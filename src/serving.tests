@@ -4,8 +4,8 @@
 // only for numbers.
 import tasks
 import server/scenarios { checkpoint, close, send_sigterm, set_disk_fault, wait, write_bytes }
-import ./scenes { case_in, next_case, receive, reconnect, send, sign_in, start_waiting, submit }
-import ./scenes { suspend, taxpayers, with_server }
+import ./scenes { case_in, handed_to, next_case, receive, reconnect, send, sign_in, start_waiting }
+import ./scenes { submit, suspend, taxpayers, text_of, with_server }
 
 with scenarios
 
@@ -19,13 +19,6 @@ fn with_three_returns(scene: fn()) {
     expect next_case("ann") == 1
     scene()
   })
-}
-
-// Returns the case that a waiting examiner has been handed, or none if they're still waiting.
-fn handed_to(examiner: Str) -> Int? {
-  reply = receive(examiner)
-  expect reply != "NONE"
-  if reply == "" { none } else { case_in(reply) }
 }
 
 test "a resolution frees a return for the specialist who has waited longest" {
@@ -266,7 +259,7 @@ test "whatever fails, an examiner who joins the line is handed the return or los
     if later.is_closed() {
       expect next_case("bo") == 1
     } else {
-      expect case_in("{first_reply}\n{later.bytes().utf8_lossy()}".trim().lines()[0]) == 1
+      expect case_in("{first_reply}\n{text_of(later)}".trim().lines()[0]) == 1
       expect next_case("bo") is none
     }
   })

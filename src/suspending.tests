@@ -1,7 +1,8 @@
 // Returns that are set aside until the taxpayer replies, tested on the real main.
 import server/scenarios { power_loss, set_disk_fault, start, wait }
-import ./scenes { case_in, next_case, notes_in, receive, reconnect, reply, reply_line, send }
-import ./scenes { sign_in, start_waiting, submit, suspend, suspend_line, taxpayers, with_server }
+import ./scenes { case_in, handed_to, next_case, notes_in, receive, reconnect, reply, reply_line }
+import ./scenes { send, sign_in, start_waiting, submit, suspend, suspend_line, taxpayers }
+import ./scenes { with_server }
 
 with scenarios
 
@@ -59,12 +60,12 @@ test "a suspension and a reply each serve whoever is waiting" {
     expect next_case("ann") == 1
     start_waiting(["bo"])
     suspend("ann", 1, 3600, "again")
-    expect case_in(receive("bo")) == 3
+    expect handed_to("bo") == 3
     expect send("bo", "RESOLVE 3") == "OK"
 
     start_waiting(["bo", "ann"])
     reply("A", "y")
-    expect case_in(receive("bo")) == 1
+    expect handed_to("bo") == 1
     expect receive("ann") == ""
   })
 }
@@ -134,7 +135,7 @@ test "an examiner who joins the line while a reply is being saved is handed its 
     expect send("office", reply_line("A", "x")) == ""
     start_waiting(["bo"])
     wait(20s)
-    expect case_in(receive("bo")) == 1
+    expect handed_to("bo") == 1
   })
 }
 

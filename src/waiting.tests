@@ -1,6 +1,6 @@
 // How examiners wait for a return, tested on the real main.
 import server/scenarios { checkpoint, close, send_sigterm, set_disk_fault, wait }
-import ./scenes { case_in, next_case, receive, send, sign_in, start_waiting, submit, taxpayers }
+import ./scenes { handed_to, next_case, receive, send, sign_in, start_waiting, submit, taxpayers }
 import ./scenes { with_server }
 
 with scenarios
@@ -11,9 +11,9 @@ test "examiners are served in the order that they began to wait, among those who
     start_waiting(["cy", "bo", "ann"])
 
     submit("a", taxpayers[0], [:missing_schedule])
-    expect case_in(receive("bo")) == 1
+    expect handed_to("bo") == 1
     submit("b", taxpayers[1], [:mismatched_totals])
-    expect case_in(receive("cy")) == 2
+    expect handed_to("cy") == 2
     expect receive("ann") == ""
   })
 }
@@ -25,7 +25,7 @@ test "an examiner who hands a return back can't take it again ahead of one who w
     expect next_case("ann") == 1
     start_waiting(["bo"])
     expect send("ann", "HANDBACK 1\nNEXT 0") == "OK\nNONE"
-    expect case_in(receive("bo")) == 1
+    expect handed_to("bo") == 1
   })
 }
 
@@ -39,7 +39,7 @@ test "a waiting examiner is served as soon as a hold ends, however it ends" {
 
     (line, case) = each(("RESOLVE 1", 2), ("ESCALATE 1", 1), ("HANDBACK 1", 1), ("", 1))
     if line == "" { close("ann") } else { expect send("ann", line) == "OK" }
-    expect case_in(receive("dee")) == case
+    expect handed_to("dee") == case
   })
 }
 
@@ -50,7 +50,7 @@ test "an examiner who leaves the line takes nothing" {
     close("ann")
     since = checkpoint()
     submit("a", taxpayers[0], [:mismatched_totals])
-    expect case_in(receive("bo")) == 1
+    expect handed_to("bo") == 1
     expect since.log_lines().count(line => line.contains("handed out")) == 1
   })
 }
@@ -96,6 +96,6 @@ test "a return that's left overnight goes to an examiner who has waited all that
     wait(12h - 1m, jumps: 5)
     expect receive("bo") == ""
     wait(5m, jumps: 5)
-    expect case_in(receive("bo")) == 1
+    expect handed_to("bo") == 1
   })
 }
