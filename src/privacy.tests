@@ -3,7 +3,8 @@
 import sim
 import server/scenarios { checkpoint, close, kill, move_clock, set_disk_fault, start, wait }
 import ./reasons
-import ./scenes { correct_line, reconnect, reply_line, send, submission, suspend_line, with_server }
+import ./scenes { correct_line, reconnect, reply_line, send, start_on, submission, suspend_line }
+import ./scenes { with_server }
 
 with scenarios
 
@@ -119,7 +120,7 @@ fn take_step(step: Step, numbers: [Text], edit held: Map<Text, Int>) -> List<Tex
 fn play(steps: [Step], world: Int) -> List<Text> {
   kill()
   since = checkpoint()
-  start(["--listen", "127.0.0.1:8090", "--staff", "staff.json", "--data", "world{world}"])
+  start_on("world{world}")
   reconnect(members)
 
   var seen = List<Text>(), held = Map<Text, Int>()

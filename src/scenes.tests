@@ -23,16 +23,25 @@ const staff_file = `
 
 pub fn token_of(name: Str) -> Text { "token-for-the-tests-{name}" }
 
+pub const server_arguments = "--listen 127.0.0.1:8090 --staff staff.json"
+
+fn arguments_and(more: [Text]) -> List<Text> {
+  server_arguments.words().map(word => "{word}") + more
+}
+
+pub fn with_staff(tokens: Str, staff: Str, autostart: Bool, scene: fn()) {
+  settings = arguments_and(["TOKENS={tokens}"])
+  scenarios.run(main.main, autostart, settings, files: [("staff.json", staff)], scene)
+}
+
 pub fn with_server(scene: fn()) {
   names = ["office", "ann", "bo", "cy", "dee", "eli", "fay", "gil", "sue"]
   tokens = names.map(name => "{name}:{token_of(name)}").join(",")
-  scenarios.run(
-    main.main,
-    settings: ["--listen", "127.0.0.1:8090", "--staff", "staff.json", "TOKENS={tokens}"],
-    files: [("staff.json", staff_file)],
-    scene,
-  )
+  with_staff(tokens, staff_file, autostart: true, scene)
 }
+
+// Starts the server again, on another data folder.
+pub fn start_on(folder: Str) { scenarios.start(arguments_and(["--data", folder])) }
 
 // Sends a line on the named connection, which stays open. Returns the reply, which is empty if
 // none came in time.

@@ -1,19 +1,12 @@
 // Tokens that are short or wrongly set, tested on the real main.
 import server/scenarios { checkpoint, run_command, start, start_command, write_bytes }
-import ./main
-import ./scenes { send }
+import ./scenes { send, server_arguments, with_staff }
 
 with scenarios
 
 // The server isn't running when the scene begins.
 fn with_tokens(tokens: Str, staff_file: Str, scene: fn()) {
-  scenarios.run(
-    main.main,
-    autostart: false,
-    settings: ["--listen", "127.0.0.1:8090", "--staff", "staff.json", "TOKENS={tokens}"],
-    files: [("staff.json", staff_file)],
-    scene,
-  )
+  with_staff(tokens, staff_file, autostart: false, scene)
 }
 
 test "a token of 15 bytes gets a warning and signs nobody in, and one of 16 works" {
@@ -38,7 +31,7 @@ test "a token in TOKENS works just when it has 16 bytes, however many characters
 
 // Returns all that the server wrote.
 fn refusal_to_start() -> Text {
-  run = run_command("--listen 127.0.0.1:8090 --staff staff.json")
+  run = run_command(server_arguments)
   expect run.exit_code == 2 and run.stdout == ""
   run.stderr
 }
@@ -72,7 +65,7 @@ test "wherever a token is put in TOKENS, the server never writes it" (pairs: Pai
   }
 
   with_tokens(tokens, `{"a": {}}`, () => {
-    server = start_command("--listen 127.0.0.1:8090 --staff staff.json")
+    server = start_command(server_arguments)
     if server.wait_for_exit(1s) is none {
       _ = send("a", "LOGIN {secret}\nLOGIN {secret}")
       server.signal(:term)

@@ -10,7 +10,7 @@
 //   7  G, filed with 130692544
 //   8  H, filed with 130692544
 import server/scenarios { kill, start, write_file }
-import ./scenes { next_case, send, sign_in, with_server }
+import ./scenes { next_case, send, sign_in, start_on, with_server }
 
 with scenarios
 
@@ -20,7 +20,7 @@ fn with_old_data(scene: fn()) {
   with_server(() => {
     kill()
     write_file("old/state.1", journal)
-    start(["--listen", "127.0.0.1:8090", "--staff", "staff.json", "--data", "old"])
+    start_on("old")
     if each(false, true) { start([]) }
     sign_in(["ann", "bo", "fay", "cy"])
     scene()
