@@ -2,7 +2,7 @@
 import server/scenarios { checkpoint, kill, start }
 import ./scenes { case_in, correct, correct_line, events_in, handed_to, next_case, notes_in }
 import ./scenes { receive, reconnect, reply, send, sign_in, start_waiting, submit, suspend }
-import ./scenes { with_server }
+import ./scenes { with_a_held, with_server }
 
 with scenarios
 
@@ -12,16 +12,6 @@ const another = "130692544"
 
 const a_as_filed = `OK {"case":1,"reference":"A","number":"046454287","reasons":["bad_number"]}`
 const a_corrected = `OK {"case":1,"reference":"A","number":"046454287","corrected":"046454286","reasons":["bad_number"]}`
-
-// A has nothing wrong but its number. Ann holds it.
-fn with_a_held(number: Str, scene: fn()) {
-  with_server(() => {
-    sign_in(["office", "ann", "bo", "fay", "sue"])
-    submit("A", number, [])
-    expect next_case("ann") == 1
-    scene()
-  })
-}
 
 test "a correction keeps the hold, and is logged without either number" {
   with_server(() => {
@@ -59,7 +49,7 @@ test "a correction that's repeated is accepted, and logged again" {
 }
 
 test "a corrected return keeps its reasons, and the senior who takes it sees both numbers" {
-  with_a_held(wrong, () => {
+  with_a_held(wrong, [], () => {
     correct("ann", 1, each(right, " 046-454 286"))
     expect send("ann", "ESCALATE 1") == "OK"
     expect send("sue", "BACKLOG").starts_with(
@@ -73,7 +63,7 @@ test "a corrected return keeps its reasons, and the senior who takes it sees bot
 }
 
 test "only the latest correction counts, even if the server is killed at once" {
-  with_a_held(wrong, () => {
+  with_a_held(wrong, [], () => {
     correct("ann", 1, another)
     correct("ann", 1, right)
     kill()
@@ -84,7 +74,7 @@ test "only the latest correction counts, even if the server is killed at once" {
 }
 
 test "correcting a blank number frees the next blank return for whoever is waiting" {
-  with_a_held("", () => {
+  with_a_held("", [], () => {
     submit("B", "", [])
     start_waiting(["bo"])
     correct("ann", 1, right)
@@ -95,7 +85,7 @@ test "correcting a blank number frees the next blank return for whoever is waiti
 }
 
 test "a correction that's refused changes nothing, and the refusals come in order" {
-  with_a_held(wrong, () => {
+  with_a_held(wrong, [], () => {
     submit("B", another, [:missing_schedule])
     expect next_case("bo") == 2
     since = checkpoint()
@@ -116,7 +106,7 @@ test "a correction that's refused changes nothing, and the refusals come in orde
 }
 
 test "an unread reply doesn't stop a correction, and stays unread" {
-  with_a_held(wrong, () => {
+  with_a_held(wrong, [], () => {
     reply("A", "late")
     correct("ann", 1, right)
     expect send("ann", "RESOLVE 1") == "ERR unread"
@@ -129,7 +119,7 @@ test "an unread reply doesn't stop a correction, and stays unread" {
 }
 
 test "an amendment goes on waiting for its corrected original, and isn't corrected with it" {
-  with_a_held(wrong, () => {
+  with_a_held(wrong, [], () => {
     submit("B", wrong, [], amends: "A")
     correct("ann", 1, right)
     expect next_case("bo") is none
@@ -142,7 +132,7 @@ test "an amendment goes on waiting for its corrected original, and isn't correct
 // ## Whose return it is
 
 test "a corrected return holds up its taxpayer's others, until it's corrected again" {
-  with_a_held(wrong, () => {
+  with_a_held(wrong, [], () => {
     arrives_first = each(false, true)
     if arrives_first { submit("B", right, [:missing_schedule]) }
     correct("ann", 1, right)
@@ -156,7 +146,7 @@ test "a corrected return holds up its taxpayer's others, until it's corrected ag
 }
 
 test "a corrected return waits for its taxpayer, and not for the number that it was filed with" {
-  with_a_held(wrong, () => {
+  with_a_held(wrong, [], () => {
     submit("B", right, [:missing_schedule])
     submit("C", wrong, [])
     correct("ann", 1, right)
@@ -171,7 +161,7 @@ test "a corrected return waits for its taxpayer, and not for the number that it 
 }
 
 test "a return can't be corrected to a number while another examiner holds that taxpayer" {
-  with_a_held(wrong, () => {
+  with_a_held(wrong, [], () => {
     match each("as filed", "as corrected", "as its original's") {
       "as filed" => submit("B", right, [:missing_schedule])
       "as corrected" => submit("B", "", [])
@@ -213,7 +203,7 @@ test "a corrected amendment still counts under its first original's number" {
 
 // A and its amendment B have that number. Ann has corrected and resolved A, and holds B.
 fn with_its_amendment_held(number: Str, number_of_c: Str, scene: fn()) {
-  with_a_held(number, () => {
+  with_a_held(number, [], () => {
     submit("B", number, [], amends: "A")
     submit("C", number_of_c, [:missing_schedule])
     correct("ann", 1, right)
@@ -235,7 +225,7 @@ test "an amendment holds up the taxpayer that its original was corrected to" {
 }
 
 test "a later amendment counts under its original's latest correction, even after a restart" {
-  with_a_held(wrong, () => {
+  with_a_held(wrong, [], () => {
     correct("ann", 1, another)
     correct("ann", 1, right)
     expect send("ann", "RESOLVE 1") == "OK"
@@ -269,7 +259,7 @@ test "a return can't be corrected to the number that a held amendment's original
 }
 
 test "an amendment doesn't count under its corrected original's number as filed" {
-  with_a_held(wrong, () => {
+  with_a_held(wrong, [], () => {
     correct("ann", 1, right)
     expect send("ann", "RESOLVE 1") == "OK"
     submit("B", each(wrong, ""), [], amends: "A")

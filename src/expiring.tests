@@ -4,22 +4,12 @@ import server/scenarios { write_bytes_until }
 import ./desk { rows_per_change }
 import ./scenes { case_in, events_in, handed_to, next_case, notes_in, receive, reconnect, reply }
 import ./scenes { send, sign_in, start_waiting, submission, submit, suspend, suspend_line }
-import ./scenes { taxpayers, text_of, with_server }
+import ./scenes { taxpayers, text_of, with_a_held, with_server }
 
 with scenarios
 
-// Ann holds A.
-fn with_a_held(scene: fn()) {
-  with_server(() => {
-    sign_in(["office", "ann", "bo", "dee", "sue"])
-    submit("A", taxpayers[0], [:mismatched_totals])
-    expect next_case("ann") == 1
-    scene()
-  })
-}
-
 test "a return comes back within a second of its time, still escalated, though nothing is sent" {
-  with_a_held(() => {
+  with_a_held(taxpayers[0], [:mismatched_totals], () => {
     expect send("ann", "ESCALATE 1") == "OK"
     expect next_case("dee") == 1
     wait(50ms * each(0..4))
@@ -38,7 +28,7 @@ test "a return comes back within a second of its time, still escalated, though n
 }
 
 test "only a return's latest suspension's time counts" {
-  with_a_held(() => {
+  with_a_held(taxpayers[0], [:mismatched_totals], () => {
     suspend("ann", 1, 2, "one")
     reply("A", "two")
     expect next_case("bo") == 1
@@ -52,7 +42,7 @@ test "only a return's latest suspension's time counts" {
 }
 
 test "the longest suspension lasts a year by the clock, whichever way that's moved" {
-  with_a_held(() => {
+  with_a_held(taxpayers[0], [:mismatched_totals], () => {
     suspend("ann", 1, 31_536_000, "Asked")
     start_waiting(["bo"])
     move_clock(-1h)
@@ -113,7 +103,7 @@ test "that's so even if it takes several changes, and the oldest fell due last" 
 }
 
 test "a suspension that falls due while the disk is failing ends once it works" {
-  with_a_held(() => {
+  with_a_held(taxpayers[0], [:mismatched_totals], () => {
     suspend("ann", 1, 5, "Asked")
     start_waiting(["bo"])
     set_disk_fault(each(:full, :error))
@@ -126,7 +116,7 @@ test "a suspension that falls due while the disk is failing ends once it works" 
 
 test "whatever fails, a suspension that was confirmed is kept, and its return comes back" {
   set_time_limit(120s)
-  with_a_held(() => {
+  with_a_held(taxpayers[0], [:mismatched_totals], () => {
     answer = simulate(() => {
       sent = send("ann", suspend_line(1, 3600, "Asked"))
       wait(1s)

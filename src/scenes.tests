@@ -126,6 +126,16 @@ pub fn case_in(reply: Str) -> Int? fails json.Error {
 // Asks for a return, without waiting for one.
 pub fn next_case(examiner: Str) -> Int? { case_in(send(examiner, "NEXT 0")) }
 
+// Case 1 has the reference "A", and Ann holds it.
+pub fn with_a_held(number: Str, faults: [Reason], scene: fn()) {
+  with_server(() => {
+    sign_in(["office", "ann", "bo", "dee", "fay", "sue"])
+    submit("A", number, faults)
+    expect next_case("ann") == 1
+    scene()
+  })
+}
+
 pub fn start_waiting(examiners: [Str]) {
   for examiner in examiners { expect send(examiner, "NEXT") == "" }
 }
