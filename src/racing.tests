@@ -5,32 +5,10 @@ import tasks
 import server/scenarios { power_loss, set_disk_fault, start, wait }
 import ./scenes { case_in, handed_to, next_case, receive, reconnect, send, sign_in, submission }
 import ./scenes { submit, taxpayers, with_server }
+import ./screens { look_at, Screens, Shown, Workstations }
 
 // For each case in turn, its taxpayer and the case that it amends.
 const cases: List<(Int, Int?)> = [(0, none), (0, none), (1, none), (1, 3), (0, 1)]
-
-// What the workstations believe. A case is on a screen from the reply that hands it out until the
-// examiner acts on it.
-shared port Screens = Workstations { show, clear, are_safe, resolved_cases }
-
-type Workstations { shown: List<Int> = [], resolved: List<Int> = [] }
-
-fn Workstations.show(edit self, case: Int) { @shown.push(case) }
-
-fn Workstations.clear(edit self, case: Int, is_resolved: Bool) {
-  @shown.retain(other => other != case)
-  if is_resolved { @resolved.push(case) }
-}
-
-fn Workstations.resolved_cases(self) -> List<Int> { @resolved.sorted() }
-
-fn Workstations.are_safe(self) -> Bool {
-  @shown.all(case => {
-    (taxpayer, original) = cases[case - 1]
-    @shown.count(other => cases[other - 1].0 == taxpayer) == 1
-      and (original is not some(amended) or @resolved.has(amended))
-  })
-}
 
 fn submit_cases() {
   for at, (taxpayer, original) in cases {
@@ -43,9 +21,9 @@ fn submit_cases() {
 fn work(examiner: Str) {
   var is_first = true
   while case_in(send(examiner, "NEXT 1")) is some(case) {
-    Screens.show(case)
-    wait(100ms * Sim.below(3))
-    Screens.clear(case, is_resolved: not is_first)
+    (taxpayer, amends) = cases[case - 1]
+    look_at(examiner, Shown { number: taxpayers[taxpayer], amends })
+    if not is_first { Screens.add_resolved(case) }
     match if is_first { sim.one_of(["HANDBACK", "ESCALATE", "disconnect"]) } else { "RESOLVE" } {
       "disconnect" => reconnect([examiner])
       "ESCALATE" if examiner == "dee" => expect send(examiner, "HANDBACK {case}") == "OK"
@@ -57,7 +35,7 @@ fn work(examiner: Str) {
 }
 
 test "no taxpayer is ever on two screens, and no amendment is on one before its time"
-    with scenarios, Screens = Workstations {} {
+    with scenarios, Screens = Workstations() {
   set_time_limit(120s)
   with_server(() => {
     sign_in(["office", "ann", "bo", "dee"])

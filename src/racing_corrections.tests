@@ -5,24 +5,7 @@ import tasks
 import server/scenarios { power_loss, set_disk_fault, start, wait }
 import ./scenes { case_in, correct, correct_line, handed_to, next_case, receive, reconnect, send }
 import ./scenes { sign_in, start_waiting, submit, taxpayers, with_server }
-
-// What the workstations believe. A number is on a screen from the reply that puts it there until
-// the examiner next acts.
-shared port Screens = Workstations { show, clear, are_safe }
-
-type Workstations { numbers: Map<Text, Text> = Map() }
-
-fn Workstations.show(edit self, examiner: Str, number: Str) { @numbers[examiner] = number }
-
-fn Workstations.clear(edit self, examiner: Str) { @numbers.swap_remove(examiner) }
-
-fn Workstations.are_safe(self) -> Bool { Set.of(@numbers.values()).size == @numbers.size }
-
-fn look_at(examiner: Str, number: Str) {
-  Screens.show(examiner, number)
-  wait(100ms * Sim.below(3))
-  Screens.clear(examiner)
-}
+import ./screens { look_at, Screens, Shown, Workstations }
 
 // Works until no return comes for a while. Tries once to correct each uncorrected blank, and may
 // hand it back. Returns the cases that they resolved.
@@ -33,13 +16,13 @@ fn work(examiner: Str) -> List<Int> {
     case = case_in(handout) else return resolved
     fields = json.parse(handout.trim_prefix("OK "))
     number = fields.at("corrected").opt_text() else fields.at("number").text()
-    look_at(examiner, number)
+    look_at(examiner, Shown { number })
 
     if number == "" {
       traced = taxpayers[Sim.below(2)]
       answer = send(examiner, correct_line(case, traced))
       expect ["OK", "ERR taxpayer_held"].has(answer)
-      look_at(examiner, if answer == "OK" { traced } else { number })
+      look_at(examiner, Shown { number: if answer == "OK" { traced } else { number } })
       if answer == "OK" and Sim.below(2) == 0 {
         expect send(examiner, "HANDBACK {case}") == "OK"
         continue
@@ -52,7 +35,7 @@ fn work(examiner: Str) -> List<Int> {
 }
 
 test "no taxpayer is ever on two screens while blank returns are being corrected"
-    with scenarios, Screens = Workstations {} {
+    with scenarios, Screens = Workstations() {
   set_time_limit(120s)
   with_server(() => {
     sign_in(["office", "ann", "bo", "fay"])
