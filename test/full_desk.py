@@ -27,7 +27,7 @@ def examiners_who_arrive_after_the_desk_has_filled_can_work(working, waiting):
 
         line = [Client(name) for name in waiters]
         for client in line:
-            assert client.send("RESOLVE 0\nNEXT") == "ERR not_held"  # Sent as the wait begins.
+            client.start_waiting()
 
         clients = [Client(name) for name in workers]
         for outcome in ["HANDBACK", "ESCALATE", "RESOLVE"]:

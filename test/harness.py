@@ -14,6 +14,7 @@ STAFF = {
     "cy": {"examines": ["mismatched_totals"]},
     "eli": {"examines": ["missing_schedule"]},
 }
+WORKERS = {f"worker{n}": STAFF["ann"] for n in range(400)}
 
 
 def token_of(name):
@@ -116,3 +117,10 @@ def fill_the_desk():
         raise AssertionError("the desk never filled up")
 
     in_parallel(16, fill)
+
+
+def every_worker_can_work():
+    """All of WORKERS connect and hold a return at the same time, and then resolve it."""
+    clients = [Client(name) for name in WORKERS]
+    for client, case in [(client, client.ask("NEXT")["case"]) for client in clients]:
+        assert client.send(f"RESOLVE {case}") == "OK"

@@ -3,7 +3,8 @@
 import itertools
 import json
 
-from harness import STAFF, Client, correction, fill_the_desk, in_parallel, server, submission
+from harness import STAFF, WORKERS, Client, correction, every_worker_can_work, fill_the_desk
+from harness import in_parallel, server, submission, submit_all
 
 MAX_LINE = 64 << 10
 
@@ -15,17 +16,12 @@ def valid_number(n):
 
 
 def each_correction_frees_the_next_blank_return():
-    def submit_blanks(batch):
-        sender = Client("office")
-        for n in range(1_000):
-            sender.ask(submission(f"{batch}-{n}", ""))
-
     with server():
-        in_parallel(20, submit_blanks)
+        submit_all([submission(f"blank {n}", "") for n in range(20_000)])
         first, line = Client("ann"), [Client("ann") for _ in range(100)]
         assert first.ask("NEXT")["case"] == 1
         for examiner in line:
-            assert examiner.send("RESOLVE 0\nNEXT") == "ERR not_held"  # Sent as the wait begins.
+            examiner.start_waiting()
 
         for case, (holder, examiner) in enumerate(zip([first] + line, line), 1):
             longest = correction(case, valid_number(case).ljust(64, "-")).ljust(MAX_LINE)
@@ -36,7 +32,7 @@ def each_correction_frees_the_next_blank_return():
 
 
 def corrections_never_lock_the_examiners_out():
-    workers, numbers = {f"worker{n}": STAFF["ann"] for n in range(400)}, itertools.count()
+    numbers = itertools.count()
 
     # The desk remembers every number that it's given.
     def correct_until_refused(_):
@@ -49,12 +45,10 @@ def corrections_never_lock_the_examiners_out():
                 return accepted
         raise AssertionError("the desk never filled up")
 
-    with server({**STAFF, **workers}, STET_MEMORY="64M"):
+    with server({**STAFF, **WORKERS}, STET_MEMORY="64M"):
         fill_the_desk()
         assert sum(in_parallel(16, correct_until_refused)) > 1_500
-        clients = [Client(name) for name in workers]
-        for client, case in [(client, client.ask("NEXT")["case"]) for client in clients]:
-            assert client.send(f"RESOLVE {case}") == "OK"
+        every_worker_can_work()
 
 
 each_correction_frees_the_next_blank_return()

@@ -1,7 +1,7 @@
 #!/usr/bin/env python3
 """Runs the built desk with more notes than a connection, or the whole desk, has memory for."""
-from harness import STAFF, Client, fill_the_desk, in_parallel, reply_to, server
-from harness import submission, suspension
+from harness import STAFF, WORKERS, Client, every_worker_can_work, fill_the_desk, in_parallel
+from harness import reply_to, server, submission, suspension
 
 SENDERS, EACH = 50, 600
 LONGEST_NOTE = "\x01" * 500  # Each byte takes six in JSON.
@@ -27,8 +27,8 @@ def any_number_of_notes_is_shown_and_dropped():
 
 
 def notes_never_lock_the_examiners_out():
-    workers, note = {f"worker{n}": STAFF["ann"] for n in range(400)}, "n" * 500
-    with server({**STAFF, **workers}, STET_MEMORY="64M"):
+    note = "n" * 500
+    with server({**STAFF, **WORKERS}, STET_MEMORY="64M"):
         office, examiner = Client("office"), Client("ann")
         office.ask(submission("first", ""))
         fill_the_desk()
@@ -43,9 +43,7 @@ def notes_never_lock_the_examiners_out():
 
         replies = (suspend_next() for _ in range(20_000))
         assert next(reply for reply in replies if reply != "OK") == "ERR down"
-        clients = [Client(name) for name in workers]
-        for client, case in [(client, client.ask("NEXT")["case"]) for client in clients]:
-            assert client.send(f"RESOLVE {case}") == "OK"
+        every_worker_can_work()
 
 
 any_number_of_notes_is_shown_and_dropped()

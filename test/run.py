@@ -7,7 +7,7 @@ import subprocess
 import tempfile
 import threading
 
-from harness import Client, command, in_parallel, server, submission, token_of
+from harness import Client, command, in_parallel, server, submission, submit_all, token_of
 
 MAX_LINE = 64 << 10
 
@@ -50,13 +50,7 @@ def a_long_blocked_queue_holds_nobody_up():
     office, holder = Client("office"), Client("ann")
     office.ask(submission("first", ""))
     holder.ask("NEXT")
-
-    def submit_blanks(batch):
-        sender = Client("office")
-        for n in range(1_000):
-            sender.ask(submission(f"{batch}-{n}", ""))
-
-    in_parallel(20, submit_blanks)
+    submit_all([submission(f"blank {n}", "") for n in range(20_000)])
     case = office.ask(submission("last", "046454286"))["case"]
     assert Client("ann").ask("NEXT 0")["case"] == case
     assert office.ask("BACKLOG")["all"]["unresolved"] == 20_002
@@ -72,7 +66,7 @@ def a_long_line_is_served_in_order():
     for n, name in enumerate(["eli", "ann", "cy", "ann", "cy"] * 60):
         office.ask(submission(f"r{n}", "046454286", **faults.get(name, {})))
         line.append(Client(name))
-        assert line[-1].send("RESOLVE 0\nNEXT") == "ERR not_held"  # This is sent as the wait begins.
+        line[-1].start_waiting()
 
     for examiner in line:
         assert holder.send(f"RESOLVE {case}\nNEXT 0") == "OK" and holder.receive() == "NONE"
