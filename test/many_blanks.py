@@ -34,6 +34,14 @@ def no_submit_waits(seconds):
     assert waited.result() < seconds, f"a SUBMIT waited {waited.result():.1f} s"
 
 
+def a_later_return_goes_out_at_once(waiting):
+    office, examiner = Client("office"), Client("ann")
+    case = office.ask(submission("later", "046454286"))["case"]
+    assert examiner.ask("NEXT 0")["case"] == case
+    assert office.ask("BACKLOG")["all"]["unresolved"] == waiting + 1
+    assert examiner.send(f"RESOLVE {case}") == "OK"
+
+
 def suspensions_end_on_time(examiners):
     cases = [examiner.ask("NEXT")["case"] for examiner in examiners]
     first_due = time.monotonic() + 2
@@ -63,10 +71,16 @@ def the_shift_ends(examiners):
 
 
 def a_bad_batch_stops_nobody(size, number, longest_submit):
-    submit_all([submission(f"bad {n}", number) for n in range(size)])
-    submit_all([submission(f"other {n}", f"{n}") for n in range(EXAMINERS)])
-    holder, examiners = Client("ann"), [Client("ann") for _ in range(EXAMINERS)]
+    # Half of the batch arrives before its first return is held, and half after.
+    batch = [submission(f"bad {n}", number) for n in range(size)]
+    submit_all(batch[:size // 2])
+    holder = Client("ann")
     assert holder.ask("NEXT")["case"] == 1
+    submit_all(batch[size // 2:])
+    a_later_return_goes_out_at_once(size)
+
+    submit_all([submission(f"other {n}", f"{n}") for n in range(EXAMINERS)])
+    examiners = [Client("ann") for _ in range(EXAMINERS)]
     with no_submit_waits(longest_submit):
         suspensions_end_on_time(examiners)
         the_shift_ends(examiners)
